@@ -1,0 +1,107 @@
+// The ship's motion and its fuel. Everything is a whole number, and `after_week` is the only way
+// that any of it changes.
+import ./calendar { weeks_per_year }
+
+// Speeds are in meters a second. One unit of distance is what 1 m/s covers in a week.
+pub const cruise_speed = 40_000
+pub const orbit_speed = 10_000
+pub const whole_distance = 78_000_000
+
+pub const full_tank = 33_000
+pub const lighting_cost = 10
+pub const max_thrust = 30
+
+// The village has no daylight but its lamp, so the voyage can't outlast that.
+pub const lamp_years = 100
+pub const lamp_weeks = lamp_years * weeks_per_year
+
+// For each unit of thrust, a week burns one unit of fuel, takes 1 m/s off the speed, and tilts the
+// village by one degree.
+pub type Thrust = Int where 0 <= it <= max_thrust
+
+pub type Fate = orbit | flyby | dark
+
+pub type Ship {
+  pub readonly week: Int,
+  pub readonly distance: Int,
+  pub readonly speed: Int,
+  pub readonly fuel: Int,
+  pub readonly thrust: Thrust,
+}
+  claim 0 <= @week <= lamp_weeks and 0 <= @distance <= whole_distance
+  // The ship never stops or turns back, and the tank is never overdrawn.
+  claim orbit_speed <= @speed <= cruise_speed and 0 <= @fuel
+  // No braking comes free.
+  claim cruise_speed - @speed <= full_tank - @fuel
+
+pub fn Ship.new() -> Ship {
+  Ship { week: 0, distance: whole_distance, speed: cruise_speed, fuel: full_tank, thrust: 0 }
+}
+
+// How the voyage ended, or none while it goes on.
+pub fn Ship.fate(self) -> Fate? {
+  if @distance == 0 {
+    return if @is_slow_enough() { :orbit } else { :flyby }
+  }
+
+  if @week == lamp_weeks { :dark } else { none }
+}
+
+pub fn Ship.is_under_way(self) -> Bool { @fate() is none }
+
+pub fn Ship.is_slow_enough(self) -> Bool { @speed == orbit_speed }
+
+// Whether holding the button would do anything.
+pub fn Ship.can_burn(self) -> Bool { @is_under_way() and @next_thrust(true) > 0 }
+
+// The fuel that the rest of the braking won't need. It's negative once too much has been wasted.
+pub fn Ship.spare_fuel(self) -> Int { @fuel - (@speed - orbit_speed) }
+
+// The ship one week later, given whether the button is held for that week.
+pub fn Ship.after_week(self, is_held: Bool) -> Ship {
+  // Fuel never returns, and what's spent is the thrust, plus the cost of lighting a cold engine.
+  claim result.fuel <= @fuel
+  claim @fuel - result.fuel
+    == if not @is_under_way() or result.thrust == 0 {
+      0
+    } else {
+      result.thrust + (if @thrust == 0 { lighting_cost } else { 0 })
+    }
+
+  // A cold engine never lights by itself, and one that has fuel and work to do obeys the button.
+  claim if not is_held and @thrust == 0 { result.fuel == @fuel and result.speed == @speed }
+  claim if is_held and @is_under_way() and @fuel > lighting_cost and @speed > orbit_speed {
+    result.thrust > 0
+  }
+
+  claim if @is_under_way() {
+    result.week == @week + 1
+      and result.speed == @speed - result.thrust
+      and result.distance == max(@distance - result.speed, 0)
+  } else {
+    result == self
+  }
+
+  if not @is_under_way() { return self }
+  thrust = @next_thrust(is_held)
+  speed = @speed - thrust
+  fuel = if thrust == 0 { @fuel } else { @fuel - thrust - @cost_to_light() }
+  Ship { week: @week + 1, distance: max(@distance - speed, 0), speed, fuel, thrust }
+}
+
+fn Ship.cost_to_light(self) -> Int {
+  if @thrust == 0 { lighting_cost } else { 0 }
+}
+
+// The engine gives no more than the tank holds, and cuts out once the ship is slow enough.
+fn Ship.next_thrust(self, is_held: Bool) -> Thrust {
+  most = min(@fuel - @cost_to_light(), @speed - orbit_speed)
+  min(@thrust + thrust_change(is_held, @thrust), most).clamp(0, max_thrust)
+}
+
+// The engine catches quickly and then builds slowly, which leaves time to let go before a spill.
+table thrust_change(is_held: Bool, thrust: Thrust) -> Int {
+  false | _      => -3
+  true  | 0..=11 => 2
+  true  | _      => 1
+}
