@@ -49,6 +49,9 @@ pub fn Ship.fate(self) -> Fate? {
 
 pub fn Ship.is_under_way(self) -> Bool { @fate() is none }
 
+// The week that was flown last, which is the one that the page shows.
+pub fn Ship.latest_week(self) -> Int { max(@week - 1, 0) }
+
 pub fn Ship.is_slow_enough(self) -> Bool { @speed == orbit_speed }
 
 // Whether holding the button would do anything.

@@ -2,6 +2,11 @@
 import ./people { Couple }
 import ./ship { Thrust, max_thrust }
 
+// The street has seven plots, so new houses go on top of old ones. They take plots in this order,
+// which keeps the stacks uneven.
+const plot_order = [2, 4, 0, 6, 3, 1, 5, 3, 1, 4, 6, 2, 0, 3, 5, 1, 4, 6]
+pub const plot_count = 7
+
 // `lean` is in tenths of a degree, and `built` is a week.
 pub data House { couple: Couple, built: Size, lean: Int }
 
@@ -41,6 +46,26 @@ pub fn Village.build_for(edit self, couple: Couple) {
     built: @tilts.size,
     lean: average_since(@tilts, couple.builder.born),
   })
+}
+
+pub fn plot_of(index: Int) -> Int { plot_order[index % plot_order.size] }
+
+pub fn Village.is_on_top(self, index: Int) -> Bool {
+  for later in index + 1..@houses.size {
+    if plot_of(later) == plot_of(index) { return false }
+  }
+
+  true
+}
+
+// Only these sway enough to spill, since the others are held steady by the weight above them.
+pub fn Village.top_houses(self) -> List<House> {
+  var found = List<House>()
+  for index, house in @houses {
+    if @is_on_top(index) { found.push(house) }
+  }
+
+  found
 }
 
 // The average tilt of a life that began in week `born`, in tenths of a degree.

@@ -1,6 +1,8 @@
 // One whole game: the ship, and the village inside it, a week at a time.
+import ./calendar { harvest_in, year_of }
 import ./people { Couple, couples_from }
 import ./ship { Ship }
+import ./spills { Entry, Hazard, is_mopping, strain, upsets_kitchen }
 import ./village { Village }
 
 pub type Voyage {
@@ -9,6 +11,7 @@ pub type Voyage {
   pub readonly couples: List<Couple>,
   // Whether the button was held, for each week that has passed.
   pub readonly presses: List<Bool>,
+  pub readonly entries: List<Entry>,
 }
   // The village misses no week of the voyage.
   claim @village.tilts.size == @ship.week and @presses.size == @ship.week
@@ -22,7 +25,7 @@ pub fn Voyage.new(seed: Int) -> Voyage {
     if couple.wedding.end <= 0 { village.build_for(couple) }
   }
 
-  Voyage { ship: Ship(), village, couples, presses: [] }
+  Voyage { ship: Ship(), village, couples, presses: [], entries: [] }
 }
 
 pub fn Voyage.pass_week(edit self, is_held: Bool) {
@@ -36,17 +39,53 @@ pub fn Voyage.pass_week(edit self, is_held: Bool) {
   // No house is ever straightened, moved or pulled down.
   claim every index, house in old @village.houses { @village.houses.get(index) == house }
 
+  week = @ship.week
   @ship = @ship.after_week(is_held)
   @presses.push(is_held)
   @village.live_through(@ship.thrust)
+  @entries.append(@spills_in(week))
+  if week + 1 == harvest_in(year_of(week)).end and not is_mopping(@entries, :apples, week) {
+    @entries.push(Entry { week, event: :harvest_saved })
+  }
 
-  week = @ship.week
-  if @couples.first_where(couple => couple.wedding.end == week) is some(newlyweds) {
+  if @couples.first_where(couple => couple.wedding.end == week + 1) is some(newlyweds) {
+    @entries.push(Entry { week, event: :house_built(@village.houses.size) })
     @village.build_for(newlyweds)
   }
 }
 
-// The couple whose wedding is going on now.
-pub fn Voyage.marrying(self) -> read Couple? {
-  @couples.first_where(couple => couple.wedding.has(@ship.week))
+pub fn Voyage.marrying_in(self, week: Int) -> read Couple? {
+  @couples.first_where(couple => couple.wedding.has(week))
+}
+
+pub fn Voyage.spill_count(self) -> Int { @entries.count(entry => entry.hazard() is not none) }
+
+pub fn Voyage.spills_of(self, hazard: Hazard) -> Int {
+  @entries.count(entry => entry.hazard() == hazard)
+}
+
+fn Voyage.spills_in(self, week: Int) -> List<Entry> {
+  Hazard.all.filter_map(hazard => {
+    names = try @upset_by(hazard, week)
+    if is_mopping(@entries, hazard, week) { return none }
+    some(Entry { week, event: :spill(hazard, @ship.thrust, names) })
+  })
+}
+
+// The couple who suffer this kind of spill at the present tilt, or none if the tilt is safe.
+fn Voyage.upset_by(self, hazard: Hazard, week: Int) -> Text? {
+  tilt = @ship.thrust
+  if hazard != :kitchen and tilt <= hazard.limit { return none }
+
+  match hazard {
+    :cake => @marrying_in(week)?.names()
+    :apples if not harvest_in(year_of(week)).has(week) => none
+    // The newest household looks after the orchard and the pond.
+    :apples | :pond => @village.houses.last()?.couple.names()
+    :kitchen => {
+      tops = @village.top_houses()
+      worst = try tops.max_by(house => strain(house, tilt))
+      if upsets_kitchen(worst, tilt) { worst.couple.names() } else { none }
+    }
+  }
 }

@@ -1,3 +1,5 @@
+import ./spills { kitchen_range }
+
 // Plays until `last_week` or the voyage's end, with `pilot` working the button.
 pub fn played(seed: Int, last_week: Int, pilot: fn(Voyage) -> Bool) -> Voyage {
   var voyage = Voyage(seed)
@@ -26,4 +28,69 @@ test "under an unbroken burn, a house leans by the share of its builder's life s
     average = F64(429 + 30 * (house.built - 24)) / F64(house.built - house.couple.builder.born)
     expect F64(house.lean) == (average * 10.0).round()
   }
+}
+
+fn spills(voyage: Voyage) -> List<(Int, Hazard)> {
+  voyage.entries.filter_map(entry => some((entry.week, try entry.hazard())))
+}
+
+test "a village that's never tilted saves every harvest and spills nothing" {
+  voyage = played(1, 5200, _ => false)
+  expect voyage.spill_count() == 0
+  expect voyage.entries.count(entry => entry.event == :harvest_saved) == 37
+}
+
+// The tilt is 17° in week 10 and 25° in week 18, and the harvest starts in week 30.
+test "an unbroken burn spills each thing as it passes its limit, and again once it's mopped up" {
+  voyage = played(1, 52, _ => true)
+  expect spills(voyage) == [(10, :kitchen), (18, :pond), (30, :apples), (50, :kitchen)]
+  expect voyage.entries.size == 4
+}
+
+test "a harvest survives 6°, but not 8°" {
+  expect played(1, 52, it => 30 <= it.ship.week < 33).entries
+    == [Entry { week: 37, event: :harvest_saved }]
+  expect spills(played(1, 52, it => 30 <= it.ship.week < 34)) == [(33, :apples)]
+}
+
+test "a cake survives 4°, but not 6°, and the house is built either way" {
+  wedding = Voyage(1).couples[5].wedding
+  gentle = played(1, wedding.end, it => wedding.start <= it.ship.week < wedding.start + 2)
+  rough = played(1, wedding.end, it => wedding.start <= it.ship.week)
+  expect spills(gentle) == [] and spills(rough) == [(wedding.start + 2, :cake)]
+  expect gentle.village.houses.size == 6 and rough.village.houses.size == 6
+}
+
+test "a village that grew up under thrust spills when the engine stops" {
+  var voyage = Voyage(1), village = Village()
+  for _ in 0..3000 { village.live_through(30) }
+  village.build_for(voyage.couples[30])
+  expect kitchen_range(village.top_houses()) == (14, 46)
+  expect upsets_kitchen(village.houses[0], 13) and not upsets_kitchen(village.houses[0], 14)
+}
+
+test "only the top house of each stack counts" {
+  village = played(1, 520, _ => false).village
+  expect village.houses.size == 10
+  expect village.top_houses() == [0, 2, 3, 6, 7, 8, 9].map(index => village.houses[index])
+}
+
+// Holds the button whenever the burn could still die away without spilling anything.
+pub fn careful_pilot(voyage: Voyage) -> Bool {
+  var ship = voyage.ship.after_week(true)
+  (_, most) = kitchen_range(voyage.village.top_houses())
+  if ship.thrust > min(most, 24) { return false }
+  while ship.thrust > 4 and ship.is_under_way() {
+    week = ship.latest_week()
+    if voyage.marrying_in(week) is not none { return false }
+    if ship.thrust > 6 and harvest_in(year_of(week)).has(week) { return false }
+    ship = ship.after_week(false)
+  }
+
+  true
+}
+
+test "a careful pilot can reach orbit without a single spill" {
+  voyage = played(each(1, 2, 3), 5200, careful_pilot)
+  expect voyage.ship.fate() == :orbit and voyage.spill_count() == 0
 }

@@ -1,0 +1,49 @@
+// What spills, at what tilt, and the record that the village keeps of it.
+import ./village { House }
+
+// Once something has spilled, it takes this long to put right, and can't spill again until then.
+pub const mopping_weeks = 40
+
+// `limit` is the most tilt that's safe, in degrees. A kitchen's is counted from its house's lean.
+pub table Hazard | label: Str | limit: Int {
+  cake           | "Cake"     | 4
+  apples         | "Apples"   | 6
+  kitchen        | "Kitchen"  | 16
+  pond           | "Pond"     | 24
+}
+
+// `names` are the couple whom it happened to, and `index` is a place in the village's houses.
+pub type Event =
+  | spill(hazard: Hazard, tilt: Int, names: Text)
+  | harvest_saved
+  | house_built(index: Int)
+
+pub data Entry { week: Int, event: Event }
+
+pub fn Entry.hazard(self) -> Hazard? {
+  if @event is :spill(hazard, _, _) { hazard } else { none }
+}
+
+// Whether a spill of this kind is still being put right in `week`.
+pub fn is_mopping(entries: [Entry], hazard: Hazard, week: Int) -> Bool {
+  entries.any(entry => entry.week > week - mopping_weeks and entry.hazard() == hazard)
+}
+
+// How far from upright a house feels, in tenths of a degree. A house that was built for a steep
+// tilt feels crooked when the engine is off.
+pub fn strain(house: House, tilt: Int) -> Int { (10 * tilt - house.lean).abs() }
+
+pub fn upsets_kitchen(house: House, tilt: Int) -> Bool {
+  strain(house, tilt) > 10 * Hazard.kitchen.limit
+}
+
+// The least and the most tilt, in whole degrees, that upset none of these kitchens.
+pub fn kitchen_range(houses: [House]) -> (Int, Int) {
+  claim every house in houses {
+    every tilt in result.0..=result.1 { not upsets_kitchen(house, tilt) }
+  }
+
+  leans = houses.map(house => house.lean)
+  limit = Hazard.kitchen.limit
+  (max((leans.max() else 0).ceil_div(10) - limit, 0), (leans.min() else 0).floor_div(10) + limit)
+}
