@@ -108,3 +108,9 @@ table thrust_change(is_held: Bool, thrust: Thrust) -> Int {
   true  | 0..=11 => 2
   true  | _      => 1
 }
+
+// This rounds up, so that a ship which is still too fast never reads as slow enough.
+pub fn speed_text(speed: Int) -> Text {
+  tenths = speed.ceil_div(100)
+  "{tenths / 10}.{tenths % 10} km/s"
+}

@@ -45,3 +45,6 @@ test "the last of the fuel keeps a hot engine going, but can't light a cold one"
   hot = Ship { ..cold, thrust: 20 }.after_week(true)
   expect hot.thrust == 10 and hot.fuel == 0 and not hot.can_burn()
 }
+
+expect speed_text(10_000) == "10.0 km/s"
+expect speed_text(10_001) == "10.1 km/s"

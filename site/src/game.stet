@@ -1,0 +1,94 @@
+// The game that's being played: its voyage, its clock, and whatever is holding the button down.
+import ./rules/voyage { Voyage }
+
+const week_ms = 70.0
+
+// Once the engine has nothing more to do, the years pass this many times faster.
+const haste = 6.0
+
+// A hidden or stalled tab gets no frames, and mustn't skip a harvest when it comes back.
+const longest_frame_ms = 250.0
+
+pub type Phase = waiting | flying | paused | ended
+
+// The engine burns until the last of these lets go.
+pub type Grip = key(Text) | pointer(Int)
+
+pub var voyage = new_voyage()
+pub var phase = Phase.waiting
+
+// How much of the latest week has been shown, from 0 to 1.
+var week_part = 0.0
+var grips: List<Grip> = []
+
+// A tap can begin and end between two weeks, and still counts for the second.
+var has_fresh_press = false
+
+pub live is_held = not @grips.is_empty()
+pub live can_burn = @voyage.ship.can_burn()
+pub live is_hurrying = @phase == :flying and not @can_burn
+
+// The time on show, in weeks.
+pub live now = F64(@voyage.ship.latest_week()) + @week_part
+
+fn new_voyage() -> Voyage { Voyage(Random.below(1_000_000)) }
+
+// Pressing the button also starts the voyage, or takes it up again.
+pub fn hold(grip: Grip) {
+  if @phase == :ended { return }
+  @phase = :flying
+  @has_fresh_press = true
+  if not @grips.has(grip) { @grips.push(grip) }
+}
+
+pub fn release(grip: Grip) { @grips.retain(other => other != grip) }
+
+pub fn pause() {
+  if @phase == :flying { stop(:paused) }
+}
+
+pub fn toggle_pause() {
+  if @phase == :paused { @phase = :flying } else { pause() }
+}
+
+pub fn start_over() {
+  stop(:waiting)
+  @voyage = new_voyage()
+  @week_part = 0.0
+}
+
+fn stop(next: Phase) {
+  @phase = next
+  @grips = []
+  @has_fresh_press = false
+}
+
+task fly {
+  run while @phase == :flying
+
+  var last_frame = await Window.next_frame()
+  loop {
+    frame = await Window.next_frame()
+    weeks = min(frame - last_frame, longest_frame_ms) / week_ms
+    pass_time(if @is_hurrying { weeks * haste } else { weeks })
+    last_frame = frame
+  }
+}
+
+fn pass_time(weeks: F64) {
+  @week_part += weeks
+  while @week_part >= 1.0 and @phase == :flying {
+    @week_part -= 1.0
+    @voyage.pass_week(@is_held or @has_fresh_press)
+    @has_fresh_press = false
+    if not @voyage.ship.is_under_way() { stop(:ended) }
+  }
+}
+
+// A key that's let go in another window is never reported, so leaving has to stop the engine.
+task pause_when_away {
+  loop {
+    await Window.wait_for(["blur", "visibilitychange"])
+    pause()
+  }
+}

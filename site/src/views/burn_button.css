@@ -1,0 +1,30 @@
+.burn {
+  display: grid;
+  place-content: center;
+  justify-items: center;
+  gap: 0.1rem;
+  height: auto;
+  min-height: 5.5rem;
+  margin-bottom: 6px;
+  border: 0;
+  border-radius: var(--panel-radius);
+  background: linear-gradient(#ffc25e, #f2803a);
+  box-shadow: 0 6px 0 #9c431c;
+  color: #33150a;
+  touch-action: none;
+  user-select: none;
+  -webkit-user-select: none;
+  transition: translate 60ms, box-shadow 60ms;
+}
+
+.burn :global(svg) { width: 1.9rem; height: 1.9rem }
+strong { font: 700 1.35rem var(--font-heading) }
+small { color: inherit; font-size: 0.8rem }
+
+.burn[aria-pressed="true"] {
+  translate: 0 5px;
+  background: linear-gradient(#fff0b8, #ffa23e);
+  box-shadow: 0 1px 0 #9c431c, 0 0 2.5rem #ff9a3e88;
+}
+
+.burn[aria-disabled="true"] { background: var(--panel); box-shadow: none; color: var(--dim); opacity: 1 }
