@@ -2,6 +2,7 @@
 import ./game
 import ./views/burn_button { BurnButton }
 import ./views/gauges { Gauges }
+import ./views/picture { Picture }
 
 // Space is the engine's wherever the focus is, so it never presses the button that was last
 // clicked.
@@ -23,6 +24,7 @@ view Page() {
       <h1>"The Village Under " <span>"Thrust"</span></h1>
     </header>
     <section class="stage" aria-label="The ship">
+      <Picture/>
       <Gauges/>
     </section>
     <section class="console" aria-label="The engine">

@@ -1,5 +1,6 @@
 /* The columns have set widths, so that nothing shifts as the figures change. */
 .gauges {
+  position: relative;
   display: grid;
   grid-template-columns: 1fr 2.8em 5.6em 4.2em 2.4em;
   margin: 0;

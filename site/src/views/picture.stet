@@ -1,0 +1,50 @@
+// The canvas, and the loop that paints it.
+import browser
+import ../game
+import ../scene/camera { Camera }
+import ../scene/motion { Motion, longest_step }
+import ../scene/paint { Pen }
+import ../scene/scene
+
+var motion = Motion {}
+
+fn animate(canvas: HTMLCanvasElement) {
+  pen = canvas.get_context("2d") else return
+  var last_frame = await Window.next_frame()
+  loop {
+    paint_frame(canvas, pen)
+    frame = await Window.next_frame()
+    advance(min((frame - last_frame) / 1000.0, longest_step))
+    last_frame = frame
+  }
+}
+
+fn advance(seconds: F64) {
+  if game.phase != :paused { @motion.follow(game.voyage.ship, game.now, seconds) }
+}
+
+fn paint_frame(canvas: HTMLCanvasElement, pen: Pen) {
+  view_from = Camera { width: F64(canvas.client_width), height: F64(canvas.client_height) }
+  sharpness = min(window.device_pixel_ratio, 2.0)
+  width = (view_from.width * sharpness).to_int_clamped(1, 8192)
+  height = (view_from.height * sharpness).to_int_clamped(1, 8192)
+  if canvas.width != width { canvas.width = width }
+  if canvas.height != height { canvas.height = height }
+
+  pen.clear_rect(0, 0, width, height)
+  pen.save()
+  pen.line_cap = :round
+  pen.line_join = :round
+  pen.scale(sharpness, sharpness)
+  view_from.aim(pen)
+  scene.draw(pen, game.voyage, @motion)
+  pen.restore()
+}
+
+pub view Picture() {
+  <canvas
+    role="img"
+    aria-label="A village of {game.voyage.village.houses.size} houses under a starship's dome"
+    on.mount={await animate(element)}
+  ></canvas>
+}
