@@ -1,6 +1,7 @@
 // Draws one frame, from the back of the picture to the front.
 import ../rules/voyage { Voyage }
 import ./hull
+import ./land
 import ./motion { Motion }
 import ./paint { Pen }
 import ./space
@@ -9,6 +10,13 @@ pub fn draw(pen: Pen, voyage: Voyage, motion: Motion) {
   space.draw(pen, motion)
   hull.draw_engine(pen, motion)
   hull.draw_body(pen, voyage.ship.fuel)
-  hull.draw_ribs(pen)
+  hull.under_dome(pen, () => {
+    land.draw_distance(pen, motion)
+    hull.draw_ribs(pen)
+    land.draw_lamp(pen, motion)
+    land.draw_weather(pen, motion)
+  })
+
+  land.draw_street(pen, motion)
   hull.draw_rim(pen)
 }
