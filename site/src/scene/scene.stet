@@ -1,5 +1,6 @@
 // Draws one frame, from the back of the picture to the front.
 import ../rules/voyage { Voyage }
+import ./houses
 import ./hull
 import ./land
 import ./motion { Motion }
@@ -14,6 +15,7 @@ pub fn draw(pen: Pen, voyage: Voyage, motion: Motion) {
     land.draw_distance(pen, motion)
     hull.draw_ribs(pen)
     land.draw_lamp(pen, motion)
+    houses.draw(pen, voyage.village, motion, not voyage.ship.is_under_way())
     land.draw_weather(pen, motion)
   })
 
