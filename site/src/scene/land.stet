@@ -23,6 +23,8 @@ pub fn seasonal(motion: Motion, colors: [(Int, Int, Int)]) -> Text {
   "rgb({red.round()} {green.round()} {blue.round()})"
 }
 
+pub fn grass_color(motion: Motion) -> Text { seasonal(motion, grass) }
+
 pub fn draw_distance(pen: Pen, motion: Motion) {
   sky = pen.create_linear_gradient(0, -dome_height, 0, 0)
   sky.add_color_stop(0, "#27407e66")
@@ -53,7 +55,7 @@ pub fn draw_street(pen: Pen, motion: Motion) {
     oval(pen, "#735342", x, 26.0 + 28.0 * scatter(pebble, 5), 2.0 + 4.0 * scatter(pebble, 6), 2.2)
   }
 
-  box(pen, seasonal(motion, grass), -half_width, -1.0, 2.0 * half_width, 15.0)
+  box(pen, grass_color(motion), -half_width, -1.0, 2.0 * half_width, 15.0)
   for cobble in 0..40 {
     color = if cobble % 3 == 0 { "#cdbda3" } else { "#b3a38d" }
     box(pen, color, 14.0 * F64(cobble) - 345.0, -1.0, 13.5, 10.0, radius: 3.0)

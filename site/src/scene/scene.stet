@@ -5,6 +5,8 @@ import ./hull
 import ./land
 import ./motion { Motion }
 import ./paint { Pen }
+import ./orchard
+import ./pond
 import ./space
 
 pub fn draw(pen: Pen, voyage: Voyage, motion: Motion) {
@@ -16,9 +18,11 @@ pub fn draw(pen: Pen, voyage: Voyage, motion: Motion) {
     hull.draw_ribs(pen)
     land.draw_lamp(pen, motion)
     houses.draw(pen, voyage.village, motion, not voyage.ship.is_under_way())
+    orchard.draw(pen, voyage, motion)
     land.draw_weather(pen, motion)
   })
 
   land.draw_street(pen, motion)
+  pond.draw(pen, motion)
   hull.draw_rim(pen)
 }
