@@ -29,7 +29,7 @@ pub live can_burn = @voyage.ship.can_burn()
 pub live is_hurrying = @phase == :flying and not @can_burn
 
 // The time on show, in weeks.
-pub live now = F64(@voyage.ship.latest_week()) + @week_part
+pub live now = max(F64(@voyage.ship.week - 1) + @week_part, 0.0)
 
 fn new_voyage() -> Voyage { Voyage(Random.below(1_000_000)) }
 

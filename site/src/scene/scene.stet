@@ -1,5 +1,6 @@
-// Draws one frame, from the back of the picture to the front.
+// The whole moving picture of one voyage.
 import ../rules/voyage { Voyage }
+import ./commotion { Commotion }
 import ./houses
 import ./hull
 import ./land
@@ -9,20 +10,37 @@ import ./orchard
 import ./pond
 import ./space
 
-pub fn draw(pen: Pen, voyage: Voyage, motion: Motion) {
-  space.draw(pen, motion)
-  hull.draw_engine(pen, motion)
+pub type Scene { motion: Motion, commotion: Commotion, entries_seen: Int }
+
+pub fn Scene.new() -> Scene {
+  Scene { motion: Motion {}, commotion: Commotion(), entries_seen: 0 }
+}
+
+pub fn Scene.advance(edit self, voyage: Voyage, week: F64, seconds: F64) {
+  // Time only goes back when a new voyage has begun.
+  if week < @motion.week or voyage.entries.size < @entries_seen { self = Scene() }
+  @motion.follow(voyage.ship, week, seconds)
+  for entry in voyage.entries[@entries_seen..] { @commotion.act_out(entry.event, voyage.village) }
+  @entries_seen = voyage.entries.size
+  @commotion.advance(@motion.tilt, seconds)
+}
+
+// Draws one frame, from the back of the picture to the front.
+pub fn Scene.draw(self, pen: Pen, voyage: Voyage) {
+  space.draw(pen, @motion)
+  hull.draw_engine(pen, @motion)
   hull.draw_body(pen, voyage.ship.fuel)
   hull.under_dome(pen, () => {
-    land.draw_distance(pen, motion)
+    land.draw_distance(pen, @motion)
     hull.draw_ribs(pen)
-    land.draw_lamp(pen, motion)
-    houses.draw(pen, voyage.village, motion, not voyage.ship.is_under_way())
-    orchard.draw(pen, voyage, motion)
-    land.draw_weather(pen, motion)
+    land.draw_lamp(pen, @motion)
+    houses.draw(pen, voyage.village, @motion, not voyage.ship.is_under_way())
+    orchard.draw(pen, voyage, @motion)
+    land.draw_weather(pen, @motion)
   })
 
-  land.draw_street(pen, motion)
-  pond.draw(pen, motion)
+  land.draw_street(pen, @motion)
+  pond.draw(pen, @motion)
   hull.draw_rim(pen)
+  @commotion.draw(pen)
 }

@@ -2,11 +2,11 @@
 import browser
 import ../game
 import ../scene/camera { Camera }
-import ../scene/motion { Motion, longest_step }
+import ../scene/motion { longest_step }
 import ../scene/paint { Pen }
-import ../scene/scene
+import ../scene/scene { Scene }
 
-var motion = Motion {}
+var scene = Scene()
 
 fn animate(canvas: HTMLCanvasElement) {
   pen = canvas.get_context("2d") else return
@@ -20,7 +20,7 @@ fn animate(canvas: HTMLCanvasElement) {
 }
 
 fn advance(seconds: F64) {
-  if game.phase != :paused { @motion.follow(game.voyage.ship, game.now, seconds) }
+  if game.phase != :paused { @scene.advance(game.voyage, game.now, seconds) }
 }
 
 fn paint_frame(canvas: HTMLCanvasElement, pen: Pen) {
@@ -37,7 +37,7 @@ fn paint_frame(canvas: HTMLCanvasElement, pen: Pen) {
   pen.line_join = :round
   pen.scale(sharpness, sharpness)
   view_from.aim(pen)
-  scene.draw(pen, game.voyage, @motion)
+  @scene.draw(pen, game.voyage)
   pen.restore()
 }
 
