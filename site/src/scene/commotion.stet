@@ -2,6 +2,7 @@
 import browser
 import ../rules/spills { Event }
 import ../rules/village { Village, degrees_text }
+import ./folk { cake_x }
 import ./orchard { apple_red }
 import ./paint { Pen, Point, box, disc, line, oval, upright }
 import ./pond
@@ -29,8 +30,8 @@ pub fn Commotion.act_out(edit self, event: Event, village: Village) {
       for x in [-470.0, -420.0, -370.0] { @tumble.throw(:apple, 12, (x, -60.0), 170.0) }
     }
     :spill(:cake, _, _) => {
-      @cry("The cake!", (285.0, -115.0))
-      @tumble.throw(:cake, 7, (272.0, -45.0), 150.0)
+      @cry("The cake!", (cake_x, -115.0))
+      @tumble.throw(:cake, 7, (cake_x, -45.0), 150.0)
     }
     :spill(:pond, _, _) => {
       @cry("Sploosh!", (445.0, -85.0))

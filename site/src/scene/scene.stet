@@ -1,6 +1,7 @@
 // The whole moving picture of one voyage.
 import ../rules/voyage { Voyage }
 import ./commotion { Commotion }
+import ./folk
 import ./houses
 import ./hull
 import ./land
@@ -41,6 +42,7 @@ pub fn Scene.draw(self, pen: Pen, voyage: Voyage) {
 
   land.draw_street(pen, @motion)
   pond.draw(pen, @motion)
+  folk.draw(pen, voyage, @motion)
   hull.draw_rim(pen)
   @commotion.draw(pen)
 }
