@@ -1,5 +1,6 @@
 // The page's layout, and the keys that work anywhere on it.
 import ./game
+import ./views/almanac { Almanac }
 import ./views/burn_button { BurnButton }
 import ./views/gauges { Gauges }
 import ./views/picture { Picture }
@@ -29,6 +30,7 @@ view Page() {
     </section>
     <section class="console" aria-label="The engine">
       <BurnButton/>
+      <Almanac/>
     </section>
   </main>
 }
