@@ -46,6 +46,9 @@ h1 span { display: inline-block; color: var(--flame); transform: skewX(12deg) }
 
 .console { grid-area: console; display: grid; grid-template-columns: 11.5rem minmax(0, 1fr); gap: 0.7rem }
 
+aside { grid-area: side; display: grid; grid-template: auto minmax(0, 1fr) / minmax(0, 1fr); gap: 0.7rem; min-height: 0 }
+aside > section { border: 1px solid var(--rule); border-radius: var(--panel-radius); background: var(--panel) }
+
 @media (max-width: 56rem) {
   main {
     grid-template: "header" "stage" "console" "side" / minmax(0, 1fr);

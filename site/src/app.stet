@@ -2,6 +2,7 @@
 import ./game
 import ./views/almanac { Almanac }
 import ./views/burn_button { BurnButton }
+import ./views/forecast_panel { ForecastPanel }
 import ./views/gauges { Gauges }
 import ./views/picture { Picture }
 
@@ -32,5 +33,8 @@ view Page() {
       <BurnButton/>
       <Almanac/>
     </section>
+    <aside>
+      <ForecastPanel/>
+    </aside>
   </main>
 }

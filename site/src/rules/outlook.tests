@@ -1,0 +1,19 @@
+import ./ship { flown }
+
+fn yearly(weeks_held: Int) -> Plan {
+  Plan { start: 0, presses: List.filled_by(52, week => week < weeks_held) }
+}
+
+expect outlook(Ship(), yearly(10)) == :brake_more
+expect outlook(Ship(), yearly(28)) == :on_course
+expect outlook(Ship(), yearly(52)) == :ease_off
+expect outlook(Ship(), Plan { start: 0, presses: [true, false] }) == :wasteful
+expect outlook(flown(Ship(), false, 1340), yearly(52)) == :too_late
+expect outlook(flown(Ship(), true, 1100), yearly(0)) == :too_slow
+expect outlook(flown(flown(Ship(), false, 1000), true, 1100), yearly(0)) == :coasting_in
+
+test "too much tapping leaves the ship short of fuel" {
+  var ship = Ship()
+  for _ in 0..301 { ship = ship.after_week(true).after_week(false) }
+  expect outlook(ship, yearly(40)) == :short_of_fuel
+}
