@@ -5,6 +5,7 @@ import ./views/burn_button { BurnButton }
 import ./views/forecast_panel { ForecastPanel }
 import ./views/gauges { Gauges }
 import ./views/picture { Picture }
+import ./views/records { Records }
 
 // Space is the engine's wherever the focus is, so it never presses the button that was last
 // clicked.
@@ -35,6 +36,7 @@ view Page() {
     </section>
     <aside>
       <ForecastPanel/>
+      <Records/>
     </aside>
   </main>
 }

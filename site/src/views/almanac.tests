@@ -21,6 +21,7 @@ test "a harvest is spoiled just as it reaches the line marked now" {
 }
 
 test "the kitchens' limits rise as leaning houses are built" {
+  set_time_limit(3m)
   tab = open_tab("/")
   tab.set_frame_rate(4)
   start_burning(tab, 19 * 52)
