@@ -3,6 +3,7 @@
 @palette { color: #f5a14a; gray: cool }
 
 :root {
+  color-scheme: dark;
   --font-heading: "Iowan Old Style", "Palatino Linotype", Palatino, Georgia, serif;
   --night: #0a0d1f;
   --panel: #161b35;
@@ -32,7 +33,16 @@ main {
   color: var(--cream);
 }
 
-main > header { grid-area: header; display: flex; align-items: center; justify-content: space-between }
+main > header {
+  grid-area: header;
+  display: grid;
+  grid-template: "title gauges tools" / auto minmax(0, 36rem) auto;
+  align-items: center;
+  justify-content: space-between;
+  gap: 0.2rem 1.2rem;
+}
+
+.tools { grid-area: tools; display: flex }
 h1 { margin: 0; font-size: clamp(1rem, 4.3vw, 1.7rem); white-space: nowrap }
 h1 span { display: inline-block; color: var(--flame); transform: skewX(12deg) }
 
@@ -48,6 +58,10 @@ h1 span { display: inline-block; color: var(--flame); transform: skewX(12deg) }
 
 aside { grid-area: side; display: grid; grid-template: auto minmax(0, 1fr) / minmax(0, 1fr); gap: 0.7rem; min-height: 0 }
 aside > section { border: 1px solid var(--rule); border-radius: var(--panel-radius); background: var(--panel) }
+
+@media (max-width: 68rem) {
+  main > header { grid-template: "title tools" "gauges gauges" / 1fr auto }
+}
 
 @media (max-width: 56rem) {
   main {

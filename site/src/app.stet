@@ -1,4 +1,6 @@
 // The page's layout, and the keys that work anywhere on it.
+import widgets/dialog
+import widgets/tooltips
 import ./game
 import ./views/almanac { Almanac }
 import ./views/burn_button { BurnButton }
@@ -6,6 +8,8 @@ import ./views/forecast_panel { ForecastPanel }
 import ./views/gauges { Gauges }
 import ./views/picture { Picture }
 import ./views/records { Records }
+import ./views/notice { Notice }
+import ./views/toolbar { Toolbar }
 
 // Space is the engine's wherever the focus is, so it never presses the button that was last
 // clicked.
@@ -13,6 +17,8 @@ fn press_key(event: KeyEvent) {
   if event.key == " " and game.phase != :ended {
     event.prevent_default()
     if not event.repeat { game.hold(:key(event.key)) }
+  } else if event.key is "p" | "P" and not (event.repeat or event.ctrl or event.meta) {
+    game.toggle_pause()
   }
 }
 
@@ -25,10 +31,12 @@ view Page() {
   <main class="dark" on.keydown={press_key(event)} on.keyup={release_key(event)}>
     <header>
       <h1>"The Village Under " <span>"Thrust"</span></h1>
+      <Gauges/>
+      <Toolbar/>
     </header>
     <section class="stage" aria-label="The ship">
       <Picture/>
-      <Gauges/>
+      <Notice/>
     </section>
     <section class="console" aria-label="The engine">
       <BurnButton/>
@@ -38,5 +46,7 @@ view Page() {
       <ForecastPanel/>
       <Records/>
     </aside>
+    <dialog.ConfirmDialog/>
+    <tooltips.Tooltips/>
   </main>
 }

@@ -1,10 +1,9 @@
 /* The columns have set widths, so that nothing shifts as the figures change. */
 .gauges {
-  position: relative;
+  grid-area: gauges;
   display: grid;
-  grid-template-columns: 1fr 2.8em 5.6em 4.2em 2.4em;
+  grid-template-columns: 1fr 2.8em 5.6em 4.2em 3.4em;
   margin: 0;
-  padding: 0.7rem 1rem 0;
   font: clamp(0.85rem, 3.7vw, 1.3rem) / 1.2 var(--font-heading);
   font-variant-numeric: lining-nums tabular-nums;
 }

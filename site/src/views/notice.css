@@ -1,0 +1,23 @@
+/* --unit is one unit of the scene, as the camera fits it, so that the words stay inside the dome. */
+.notice {
+  --unit: min(100cqw / 1270, 100cqh / 690);
+  position: absolute;
+  left: calc(50% - 485 * var(--unit));
+  bottom: calc(50% + 5 * var(--unit));
+  width: calc(620 * var(--unit));
+  padding: 0.9em 1.2em;
+  border-radius: 1.2em;
+  background: #111633c4;
+  font: max(0.8rem, 20 * var(--unit)) / 1.3 var(--font-heading);
+  pointer-events: none;
+}
+
+h2 { margin: 0; color: #ffd98a; font-size: 1.5em }
+p { margin: 0.4em 0 0 }
+
+.paused { left: 50%; width: max-content; translate: -50%; text-align: center }
+
+@media (max-width: 44rem) {
+  .welcome { inset: 0.4rem 0.4rem auto; width: auto; padding: 0.6em 0.8em }
+  .welcome h2 { font-size: 1.3em }
+}

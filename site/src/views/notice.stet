@@ -1,0 +1,21 @@
+// The words in the village's sky, while the clock is stopped.
+import ../game
+import ../rules/ship { lamp_years }
+
+pub view Notice() {
+  if game.phase == :waiting {
+    <div class="notice welcome">
+      <h2>"We're going too fast for our new sun."</h2>
+      <p>
+        "Hold the button to brake, and the whole village leans. Let go for harvests and weddings. "
+        "Children build for the tilt they grow up with, so each generation can take a harder burn."
+      </p>
+      <p>"Don't slow down too soon: our lamp lasts {lamp_years} years."</p>
+    </div>
+  } else if game.phase == :paused {
+    <div class="notice paused">
+      <h2>"Paused"</h2>
+      <p>"Press P, or fire the engine, to go on."</p>
+    </div>
+  }
+}

@@ -1,0 +1,45 @@
+// The buttons beside the title.
+import icons { Icon }
+import widgets/dialog
+import ../game
+
+action ask_to_start_over() {
+  skip if running
+
+  game.pause()
+  if game.phase == :paused {
+    detail = "This village and its chronicle will be lost."
+    if not await dialog.confirm(
+      "Abandon this voyage?",
+      detail: detail,
+      accept: "Abandon it",
+      is_destructive: true,
+    ) {
+      return
+    }
+  }
+
+  game.start_over()
+}
+
+pub view Toolbar() {
+  <div class="tools">
+    <Tool
+      name={if game.phase == :paused { "Resume" } else { "Pause" }}
+      icon={if game.phase == :paused { icons.play } else { icons.pause }}
+      data-tip-keys="P"
+      disabled={game.phase is :waiting | :ended}
+      on.click={game.toggle_pause()}
+    />
+    <Tool
+      name="Start over"
+      icon={icons.rotate_ccw}
+      disabled={game.phase == :waiting}
+      on.click={ask_to_start_over()}
+    />
+  </div>
+}
+
+view Tool(name: Str, icon: icons.Drawing, ...button) {
+  <button class="ghost icon" aria-label={name} data-tip={name} ...><Icon name={icon}/></button>
+}

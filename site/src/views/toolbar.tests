@@ -1,0 +1,41 @@
+import test_tabs { open_tab }
+import ../playing { fuel, is_burning, start_burning, wait_weeks }
+
+with test_tabs
+
+test "P stops the clock and lets go of the engine, and P again goes on" {
+  tab = open_tab("/")
+  start_burning(tab, 3)
+  tab.press("p")
+  wait_weeks(5)
+  expect tab.is_visible("Paused") and not is_burning(tab) and fuel(tab) == 33_000 - 22
+
+  tab.key_up("space")
+  tab.press("p")
+  wait_weeks(5)
+  expect not tab.is_visible("Paused") and fuel(tab) == 33_000 - 25
+}
+
+test "Space ends a pause, and doesn't press the Pause button that has the focus" {
+  tab = open_tab("/")
+  tab.press("space")
+  tab.click("Pause")
+  expect tab.is_visible("Paused")
+  tab.press("space")
+  wait_weeks(3)
+  expect not tab.is_visible("Paused") and fuel(tab) == 33_000 - 12
+}
+
+test "starting over asks first" {
+  tab = open_tab("/")
+  start_burning(tab, 3)
+  tab.key_up("space")
+  expect not tab.is_visible("We're going too fast for our new sun.")
+  tab.click("Start over")
+  tab.click("Cancel")
+  expect tab.is_visible("Paused") and fuel(tab) < 33_000
+
+  tab.click("Start over")
+  tab.click("Abandon it")
+  expect tab.is_visible("We're going too fast for our new sun.") and fuel(tab) == 33_000
+}
