@@ -48,6 +48,7 @@ h1 span { display: inline-block; color: var(--flame); transform: skewX(12deg) }
 
 .stage {
   grid-area: stage;
+  container-type: size;
   position: relative;
   overflow: hidden;
   border: 1px solid var(--rule);

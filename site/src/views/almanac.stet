@@ -15,7 +15,7 @@ live week = game.voyage.ship.latest_week()
 live kitchens = kitchen_range(game.voyage.village.top_houses())
 
 live weddings = game.voyage.couples.filter(
-  couple => @week - weeks_behind < couple.wedding.end
+  couple => max(@week - weeks_behind, 0) < couple.wedding.end
     and couple.wedding.start <= @week + weeks_ahead
 )
 
