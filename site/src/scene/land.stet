@@ -62,6 +62,22 @@ pub fn draw_street(pen: Pen, motion: Motion) {
   }
 }
 
+// Clouds lie level for the tilt, and slide down it.
+pub fn draw_clouds(pen: Pen, motion: Motion) {
+  for cloud in 0..4 {
+    travel = (4.0 * motion.seconds + 150.0 * motion.slide) * (0.7 + scatter(cloud, 9))
+    x = (330.0 * F64(cloud) + 60.0 + travel).floor_mod(1240.0) - 620.0
+    upright(pen, x, -140.0 - 42.0 * F64(cloud * 3 % 4), motion.tilt, () => {
+      pen.fill_style = "#ffffff55"
+      pen.begin_path()
+      pen.round_rect(-62, -12, 124, 22, [11])
+      pen.round_rect(-38, -32, 50, 40, [20])
+      pen.round_rect(0, -23, 40, 30, [15])
+      pen.fill()
+    })
+  }
+}
+
 // The village's sun hangs on a long chain, which makes it the biggest plumb line aboard.
 pub fn draw_lamp(pen: Pen, motion: Motion) {
   upright(pen, 285.0, -dome_height, motion.sway, () => {

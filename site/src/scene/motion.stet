@@ -25,7 +25,8 @@ pub data Motion {
 // The sway's spring would fly apart over a longer step than this.
 pub const longest_step = 0.05
 
-pub fn Motion.follow(edit self, ship: Ship, week: F64, seconds: F64) {
+// `is_calm` is for someone who has asked for reduced motion.
+pub fn Motion.follow(edit self, ship: Ship, week: F64, seconds: F64, is_calm: Bool) {
   @seconds += seconds
   @week = week
   @tilt = ease(@tilt, F64(ship.thrust), 14.0 * seconds)
@@ -36,7 +37,8 @@ pub fn Motion.follow(edit self, ship: Ship, week: F64, seconds: F64) {
   @pace = ease(@pace, pace, seconds)
   @drift += @pace * seconds
   @slide += @tilt.to_radians().tan() * seconds
-  @steadiness = ease(@steadiness, if ship.can_burn() { 0.0 } else { 1.0 }, 8.0 * seconds)
+  @steadiness =
+    ease(@steadiness, if ship.can_burn() and not is_calm { 0.0 } else { 1.0 }, 8.0 * seconds)
   @daylight = ease(@daylight, if ship.fate() == :dark { 0.0 } else { 1.0 }, 2.0 * seconds)
 }
 
@@ -65,6 +67,6 @@ test "the seasons' shares add up to one" (week: u8) {
 test "the tilt and the sway settle on the ship's thrust" {
   ship = Ship().after_week(true).after_week(true)
   var motion = Motion {}
-  for _ in 0..80 { motion.follow(ship, 1.0, longest_step) }
+  for _ in 0..80 { motion.follow(ship, 1.0, longest_step, false) }
   expect motion.tilt.is_near(4.0, 0.01) and motion.sway.is_near(4.0, 0.01)
 }

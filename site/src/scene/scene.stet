@@ -11,16 +11,16 @@ import ./orchard
 import ./pond
 import ./space
 
-pub type Scene { motion: Motion, commotion: Commotion, entries_seen: Int }
+pub type Scene { pub readonly motion: Motion, commotion: Commotion, entries_seen: Int }
 
 pub fn Scene.new() -> Scene {
   Scene { motion: Motion {}, commotion: Commotion(), entries_seen: 0 }
 }
 
-pub fn Scene.advance(edit self, voyage: Voyage, week: F64, seconds: F64) {
+pub fn Scene.advance(edit self, voyage: Voyage, week: F64, seconds: F64, is_calm: Bool) {
   // Time only goes back when a new voyage has begun.
   if week < @motion.week or voyage.entries.size < @entries_seen { self = Scene() }
-  @motion.follow(voyage.ship, week, seconds)
+  @motion.follow(voyage.ship, week, seconds, is_calm)
   for entry in voyage.entries[@entries_seen..] { @commotion.act_out(entry.event, voyage.village) }
   @entries_seen = voyage.entries.size
   @commotion.advance(@motion.tilt, seconds)
@@ -34,6 +34,7 @@ pub fn Scene.draw(self, pen: Pen, voyage: Voyage) {
   hull.under_dome(pen, () => {
     land.draw_distance(pen, @motion)
     hull.draw_ribs(pen)
+    land.draw_clouds(pen, @motion)
     land.draw_lamp(pen, @motion)
     houses.draw(pen, voyage.village, @motion, not voyage.ship.is_under_way())
     orchard.draw(pen, voyage, @motion)

@@ -1,12 +1,17 @@
 // The canvas, and the loop that paints it.
 import browser
 import ../game
+import ../preferences
 import ../scene/camera { Camera }
-import ../scene/motion { longest_step }
+import ../scene/motion { ease, longest_step }
 import ../scene/paint { Pen }
 import ../scene/scene { Scene }
 
+// Outside the villagers' view, the camera rolls by this share of the tilt, so that a burn is felt.
+const usual_roll = 0.13
+
 var scene = Scene()
+var roll = 0.0
 
 fn animate(canvas: HTMLCanvasElement) {
   pen = canvas.get_context("2d") else return
@@ -20,11 +25,20 @@ fn animate(canvas: HTMLCanvasElement) {
 }
 
 fn advance(seconds: F64) {
-  if game.phase != :paused { @scene.advance(game.voyage, game.now, seconds) }
+  is_calm = Window.matches_media("(prefers-reduced-motion: reduce)")
+  if game.phase != :paused { @scene.advance(game.voyage, game.now, seconds, is_calm) }
+
+  share = if preferences.is_villagers_view { 1.0 } else if is_calm { 0.0 } else { usual_roll }
+  @roll = ease(@roll, share * @scene.motion.tilt, 4.0 * seconds)
 }
 
 fn paint_frame(canvas: HTMLCanvasElement, pen: Pen) {
-  view_from = Camera { width: F64(canvas.client_width), height: F64(canvas.client_height) }
+  view_from = Camera {
+    width: F64(canvas.client_width),
+    height: F64(canvas.client_height),
+    roll: @roll,
+  }
+
   sharpness = min(window.device_pixel_ratio, 2.0)
   width = (view_from.width * sharpness).to_int_clamped(1, 8192)
   height = (view_from.height * sharpness).to_int_clamped(1, 8192)

@@ -2,6 +2,7 @@
 import icons { Icon }
 import widgets/dialog
 import ../game
+import ../preferences
 
 action ask_to_start_over() {
   skip if running
@@ -24,6 +25,12 @@ action ask_to_start_over() {
 
 pub view Toolbar() {
   <div class="tools">
+    <Tool
+      name="Villagers' view"
+      icon={icons.eye}
+      aria-pressed={preferences.is_villagers_view}
+      on.click={preferences.toggle_view()}
+    />
     <Tool
       name={if game.phase == :paused { "Resume" } else { "Pause" }}
       icon={if game.phase == :paused { icons.play } else { icons.pause }}

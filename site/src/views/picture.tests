@@ -1,0 +1,52 @@
+import test_tabs { BrowserTab, TestColor, css, open_blank_tab, open_tab }
+import ../playing { start_burning, wait_weeks }
+
+with test_tabs
+
+const water = TestColor { r: 0x4a, g: 0xa8, b: 0xdc, a: 255 }
+const fuel_orange = TestColor { r: 0xff, g: 0xab, b: 0x4a, a: 255 }
+const lamplight = TestColor { r: 255, g: 247, b: 214, a: 255 }
+
+// With reduced motion the camera doesn't roll, so the scene stays where these tests look for it.
+fn open_still_tab() -> BrowserTab {
+  tab = open_blank_tab()
+  tab.set_reduced_motion(true)
+  tab.visit("/")
+  tab.set_frame_rate(20)
+  tab
+}
+
+// The pixel of the canvas that shows a point of the scene.
+fn pixel_of(tab: BrowserTab, x: F64, y: F64, view_height: F64 = 690.0) -> (F64, F64) {
+  canvas = tab.bounding_box(css("canvas"))
+  zoom = min(canvas.width / 1270.0, canvas.height / view_height)
+  (canvas.width / 2.0 + (x - 70.0) * zoom, canvas.height / 2.0 + (y + 180.0) * zoom)
+}
+
+fn color(tab: BrowserTab, x: F64, y: F64, view_height: F64 = 690.0) -> TestColor {
+  (left, top) = pixel_of(tab, x, y, view_height: view_height)
+  tab.color_at(css("canvas"), left, top)
+}
+
+test "a burn swings the lamp, sends the pond up its far bank and drains a tank" {
+  tab = open_still_tab()
+  wait_weeks(2)
+  expect color(tab, 285.0, -310.0) == lamplight and color(tab, -350.0, 94.0) == fuel_orange
+  expect color(tab, 350.0, 19.0) == water and color(tab, 470.0, -18.0) != water
+
+  // At 30°, 170 units down the lamp's chain is 85 to the right and 147 down.
+  start_burning(tab, 45)
+  expect color(tab, 370.0, -333.0) == lamplight and color(tab, -350.0, 94.0) != fuel_orange
+  expect color(tab, 350.0, 19.0) != water and color(tab, 470.0, -18.0) == water
+}
+
+test "in the villagers' view, the lamp hangs straight down from a dome that has turned" {
+  tab = open_still_tab()
+  tab.click("Villagers' view")
+  tab.reload()
+  expect tab.attribute("Villagers' view", "aria-pressed") == "true"
+
+  // Turning by 30° about (70, -180) takes the lamp's hook from (285, -480) to (406, -332).
+  start_burning(tab, 50)
+  expect color(tab, 406.0, -162.0, view_height: 1035.0) == lamplight
+}
