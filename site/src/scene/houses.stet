@@ -31,6 +31,14 @@ pub fn draw(pen: Pen, village: Village, motion: Motion, is_over: Bool) {
   }
 }
 
+pub fn draw_outline(pen: Pen, site: Site) {
+  upright(pen, site.x, site.y, site.lean, () => {
+    pen.stroke_style = "#ffffff"
+    pen.line_width = 4
+    pen.stroke_rect(-site.width / 2.0, -site.height, site.width, site.height)
+  })
+}
+
 fn share_raised(house: House, week: F64) -> F64 {
   if house.built == 0 { return 1.0 }
   ((week + 1.0 - F64(house.built)) / raising_weeks).clamp(0.01, 1.0).sqrt()

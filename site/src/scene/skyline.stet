@@ -12,6 +12,13 @@ pub fn Site.point(self, across: F64, up: F64) -> Point {
   (@x + across * cosine - up * sine, @y - across * sine - up * cosine)
 }
 
+// Whether a point of the scene is on the house's walls or eaves.
+pub fn Site.covers(self, point: Point) -> Bool {
+  (sine, cosine) = (@lean.to_radians().sin(), @lean.to_radians().cos())
+  (x, y) = (point.0 - @x, point.1 - @y)
+  (x * cosine - y * sine).abs() <= @width / 2.0 and 0.0 <= -x * sine - y * cosine <= @height + 6.0
+}
+
 // A site for each house, in the same order.
 pub fn sites_of(houses: [House]) -> List<Site> {
   var sites = List<Site>(), tops = List<Site?>.filled(plot_count, none)

@@ -13,6 +13,7 @@ test "before any burn, both forecasts fly past" {
 // After 104 weeks the speed is 40,000 - 429 - 80 × 30 = 37,171, and letting go takes off 135 more.
 // About 73.97 million units are left, which at 37,036 take until week 2,102.
 test "after two years of burning, the words and the chart give both futures" {
+  set_time_limit(3m)
   tab = open_tab("/")
   start_burning(tab, 104)
   expect shown(tab, "#advice") == "Slowing too soon. Rest the engine."

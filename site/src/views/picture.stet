@@ -2,9 +2,13 @@
 import browser
 import ../game
 import ../preferences
+import ../rules/calendar { year_of }
+import ../rules/village { House, degrees_text }
+import ../scene/houses
+import ../scene/skyline { sites_of }
 import ../scene/camera { Camera }
 import ../scene/motion { ease, longest_step }
-import ../scene/paint { Pen }
+import ../scene/paint { Pen, Point }
 import ../scene/scene { Scene }
 
 // Outside the villagers' view, the camera rolls by this share of the tilt, so that a burn is felt.
@@ -12,6 +16,8 @@ const usual_roll = 0.13
 
 var scene = Scene()
 var roll = 0.0
+var pointer: Point? = none
+var pointed_house: House? = none
 
 fn animate(canvas: HTMLCanvasElement) {
   pen = canvas.get_context("2d") else return
@@ -52,7 +58,17 @@ fn paint_frame(canvas: HTMLCanvasElement, pen: Pen) {
   pen.scale(sharpness, sharpness)
   view_from.aim(pen)
   @scene.draw(pen, game.voyage)
+  @pointed_house = outline_pointed_house(pen, view_from)
   pen.restore()
+}
+
+// This is asked in every frame, since a burn can roll a house out from under a still pointer.
+fn outline_pointed_house(pen: Pen, view_from: Camera) -> House? {
+  point = view_from.point_under(try @pointer)
+  sites = sites_of(game.voyage.village.houses)
+  index = try sites.find_where(site => site.covers(point))
+  houses.draw_outline(pen, sites[index])
+  game.voyage.village.houses[index]
 }
 
 pub view Picture() {
@@ -60,5 +76,22 @@ pub view Picture() {
     role="img"
     aria-label="A village of {game.voyage.village.houses.size} houses under a starship's dome"
     on.mount={await animate(element)}
+    on.pointermove={@pointer = (event.x, event.y)}
+    on.click={@pointer = (event.x, event.y)}
+    on.pointerleave={if not event.touch { @pointer = none }}
   ></canvas>
+  if @pointed_house is some(house) { <Plaque house={house}/> }
+}
+
+view Plaque(house: House) {
+  builder = house.couple.builder
+
+  <p class="plaque">
+    if house.built == 0 {
+      "{builder.name} built this before the first burn, so it stands straight."
+    } else {
+      "{builder.name} built this in Year {year_of(house.built - 1)}, after "
+      "{builder.age(house.built)} years at an average tilt of {degrees_text(house.lean)}."
+    }
+  </p>
 }

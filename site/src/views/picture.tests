@@ -1,10 +1,12 @@
 import test_tabs { BrowserTab, TestColor, css, open_blank_tab, open_tab }
+import ../rules/voyage { played }
 import ../playing { start_burning, wait_weeks }
 
 with test_tabs
 
 const water = TestColor { r: 0x4a, g: 0xa8, b: 0xdc, a: 255 }
 const fuel_orange = TestColor { r: 0xff, g: 0xab, b: 0x4a, a: 255 }
+const window_light = TestColor { r: 0xff, g: 0xdf, b: 0x82, a: 255 }
 const lamplight = TestColor { r: 255, g: 247, b: 214, a: 255 }
 
 // With reduced motion the camera doesn't roll, so the scene stays where these tests look for it.
@@ -49,4 +51,35 @@ test "in the villagers' view, the lamp hangs straight down from a dome that has 
   // Turning by 30° about (70, -180) takes the lamp's hook from (285, -480) to (406, -332).
   start_burning(tab, 50)
   expect color(tab, 406.0, -162.0, view_height: 1035.0) == lamplight
+}
+
+fn plaque_at(tab: BrowserTab, x: F64, y: F64) -> Text {
+  (left, top) = pixel_of(tab, x, y)
+  tab.point_at(css("canvas"), left, top)
+  wait_weeks(4)
+  tab.texts(css(".plaque")).join("")
+}
+
+// The eleventh house is built in Year 12, on the founder's house at the end of the street.
+test "a house is drawn at the lean on its plaque, and keeps it when the engine stops" {
+  set_time_limit(3m)
+  tab = open_still_tab()
+  tab.set_frame_rate(4)
+  start_burning(tab, 13 * 52)
+  floor = sites_of(played(1, 13 * 52, _ => false).village.houses)[10]
+  expect plaque_at(tab, 184.0, -30.0).ends_with("so it stands straight.")
+  expect plaque_at(tab, 184.0, -300.0) == ""
+
+  plaque = plaque_at(tab, floor.x, floor.y - 20.0)
+  lean = plaque.cut_last(' ').1?.replace("°.", "").to_float() else panic("the plaque has no lean")
+  expect plaque.contains("in Year 12,") and lean > 8.0
+
+  // The gable's round window is straight up the house from the middle of its floor.
+  up = floor.height + 0.15 * floor.width
+  (x, y) = (floor.x - up * lean.to_radians().sin(), floor.y - up * lean.to_radians().cos())
+  expect color(tab, x, y) == window_light and color(tab, floor.x, floor.y - up) != window_light
+
+  tab.key_up("space")
+  wait_weeks(52)
+  expect color(tab, x, y) == window_light
 }
