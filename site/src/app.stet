@@ -3,6 +3,7 @@ import widgets/dialog
 import widgets/tooltips
 import ./game
 import ./views/almanac { Almanac }
+import ./views/arrival { Arrival }
 import ./views/burn_button { BurnButton }
 import ./views/forecast_panel { ForecastPanel }
 import ./views/gauges { Gauges }
@@ -38,10 +39,14 @@ view Page() {
       <Picture/>
       <Notice/>
     </section>
-    <section class="console" aria-label="The engine">
-      <BurnButton/>
-      <Almanac/>
-    </section>
+    if game.voyage.ship.fate() is some(fate) {
+      <Arrival fate={fate}/>
+    } else {
+      <section class="console" aria-label="The engine">
+        <BurnButton/>
+        <Almanac/>
+      </section>
+    }
     <aside>
       <ForecastPanel/>
       <Records/>

@@ -62,6 +62,13 @@ pub fn draw_street(pen: Pen, motion: Motion) {
   }
 }
 
+// When the lamp goes out, the whole country goes dim.
+pub fn draw_dusk(pen: Pen, motion: Motion) {
+  if motion.daylight == 1.0 { return }
+  shade = "rgb(8 10 40 / {0.62 * (1.0 - motion.daylight)})"
+  box(pen, shade, -half_width, -dome_height, 2.0 * half_width, dome_height + 4.0)
+}
+
 // Clouds lie level for the tilt, and slide down it.
 pub fn draw_clouds(pen: Pen, motion: Motion) {
   for cloud in 0..4 {

@@ -20,6 +20,8 @@ pub data Motion {
   // At 1 the seasons are hidden behind a steady summer, since they'd flicker when the years race.
   steadiness: F64 = 0.0,
   daylight: F64 = 1.0,
+  // This rises from 0 to 1 once the voyage is over.
+  finale: F64 = 0.0,
 }
 
 // The sway's spring would fly apart over a longer step than this.
@@ -39,6 +41,7 @@ pub fn Motion.follow(edit self, ship: Ship, week: F64, seconds: F64, is_calm: Bo
   @slide += @tilt.to_radians().tan() * seconds
   @steadiness =
     ease(@steadiness, if ship.can_burn() and not is_calm { 0.0 } else { 1.0 }, 8.0 * seconds)
+  if not ship.is_under_way() { @finale = ease(@finale, 1.0, seconds) }
   @daylight = ease(@daylight, if ship.fate() == :dark { 0.0 } else { 1.0 }, 2.0 * seconds)
 }
 

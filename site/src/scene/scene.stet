@@ -28,7 +28,7 @@ pub fn Scene.advance(edit self, voyage: Voyage, week: F64, seconds: F64, is_calm
 
 // Draws one frame, from the back of the picture to the front.
 pub fn Scene.draw(self, pen: Pen, voyage: Voyage) {
-  space.draw(pen, @motion)
+  space.draw(pen, @motion, voyage.ship.fate())
   hull.draw_engine(pen, @motion)
   hull.draw_body(pen, voyage.ship.fuel)
   hull.under_dome(pen, () => {
@@ -39,6 +39,7 @@ pub fn Scene.draw(self, pen: Pen, voyage: Voyage) {
     houses.draw(pen, voyage.village, @motion, not voyage.ship.is_under_way())
     orchard.draw(pen, voyage, @motion)
     land.draw_weather(pen, @motion)
+    land.draw_dusk(pen, @motion)
   })
 
   land.draw_street(pen, @motion)

@@ -1,0 +1,20 @@
+import ./voyage { careful_pilot, played }
+
+test "a voyage with no spills earns the best name" {
+  expect verdict(played(1, 5200, careful_pilot), :orbit).ends_with("the Steady Hand.")
+}
+
+test "a pilot who tapped the tank dry is told why" {
+  voyage = played(1, 5200, it => it.ship.week % 2 == 0)
+  expect voyage.ship.fate() == :flyby and verdict(voyage, :flyby).starts_with("Lighting the engine")
+}
+
+test "a voyage that slowed too soon ends with the lamp, and names its steepest house" {
+  voyage = played(1, 5200, _ => true)
+  expect headline(voyage, :dark) == "The lamp went out in Year 100"
+
+  steepest = voyage.village.houses.sorted_by(house => -house.lean)[0]
+  lean = (F64(steepest.lean) / 10.0).to_fixed(1)
+  expect skyline_summary(voyage)
+    == "Of 55 houses, {steepest.couple.builder.name}'s leans most, at {lean}°."
+}

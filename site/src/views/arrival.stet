@@ -1,0 +1,47 @@
+// What takes the engine's place when the voyage is over.
+import icons { Icon }
+import storage
+import ../game
+import ../rules/ending { headline, skyline_summary, verdict }
+import ../rules/ship { Fate }
+import ../rules/spills { Hazard }
+import ./records { icon_of }
+
+const no_record: Int? = none
+
+// The fewest spills on any voyage that reached orbit.
+live best = storage.slot("fewest-spills", no_record)
+
+fn tally(hazard: Hazard) -> Text {
+  count = game.voyage.spills_of(hazard)
+  match hazard {
+    :cake => "{count.with_noun("cake", "cakes")} toppled"
+    :apples => "{count.with_noun("harvest", "harvests")} lost"
+    :kitchen => "{count.with_noun("kitchen", "kitchens")} upset"
+    :pond => count.with_noun("flood", "floods")
+  }
+}
+
+pub view Arrival(fate: Fate) {
+  task keep_record {
+    if fate != :orbit { return }
+    spills = game.voyage.spill_count()
+    @best.change(fewest => fewest = min(fewest else spills, spills))
+  }
+
+  <section class="arrival {fate.name}" aria-label="The end of the voyage">
+    <div role="alert">
+      <h2>{headline(game.voyage, fate)}</h2>
+      <p id="verdict">"{verdict(game.voyage, fate)} {skyline_summary(game.voyage)}"</p>
+      <ul>
+        for hazard in Hazard.all { <li><Icon name={icon_of(hazard)}/>{tally(hazard)}</li> }
+      </ul>
+    </div>
+    <div class="next">
+      <button class="primary" on.click={game.start_over()}>"Fly again"</button>
+      if @best.value is some(fewest) {
+        <small id="best">"Best arrival: {fewest.with_noun("spill", "spills")}"</small>
+      }
+    </div>
+  </section>
+}

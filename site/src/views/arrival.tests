@@ -1,0 +1,53 @@
+import test_tabs { css, open_tab }
+import ../playing { fuel, shown, start_burning, wait_weeks }
+
+with test_tabs
+
+test "a ship that's left to coast flies past just as forecast, and sets no record" {
+  set_time_limit(5m)
+  tab = open_tab("/")
+  tab.set_frame_rate(4)
+  tab.press("space")
+  wait_weeks(10)
+  expect shown(tab, "#coasting") == "Fly past in Year 38, at 40.0 km/s"
+
+  wait_weeks(1960)
+  expect shown(tab, ".arrival h2") == "We flew past in Year 38, at 40.0 km/s"
+  expect shown(tab, "#verdict").ends_with("houses stand straight.")
+  expect not tab.is_visible(css("#best"))
+
+  // The engine is finished with.
+  tab.press("space")
+  wait_weeks(10)
+  expect fuel(tab) == 33_000 - 12 and tab.is_visible("Fly again")
+}
+
+// By week 2,320 the braking is done with under a million units to go, which takes until Year 46.
+test "a late, hard burn reaches orbit, and its spills are tallied and remembered" {
+  set_time_limit(5m)
+  tab = open_tab("/")
+  tab.set_frame_rate(4)
+  tab.store(:local, "fewest-spills", "500")
+  tab.press("space")
+  wait_weeks(1300)
+  start_burning(tab, 1018)
+  expect shown(tab, "#at-pace") == "Orbit in Year 46" and tab.is_visible("Braking done")
+
+  wait_weeks(30)
+  tab.key_up("space")
+  expect shown(tab, ".arrival h2") == "Home at last, in Year 46"
+
+  // The burn covers 19 harvests, ten weddings, and 25 spells of 40 weeks. No house comes to lean by
+  // over 16°, so nothing spills after it.
+  expect shown(tab, "#verdict").ends_with("leans most, at 15.4°.")
+  expect tab.texts(css(".arrival li"))
+    == ["10 cakes toppled", "19 harvests lost", "25 kitchens upset", "25 floods"]
+
+  spills = shown(tab, "#spills")
+  expect shown(tab, "#best") == "Best arrival: {spills} spills"
+  expect tab.stored(:local, "fewest-spills") == spills
+
+  tab.click("Fly again")
+  expect tab.texts(css(".gauges dd")) == ["Spring, Year 1", "0°", "40.0 km/s", "33,000", "0"]
+  expect tab.count(css(".chronicle li")) == 1
+}
