@@ -71,7 +71,7 @@ aside > section { border: 1px solid var(--rule); border-radius: var(--panel-radi
     padding: 0.4rem 0.5rem 1rem;
   }
 
-  .stage { height: min(78vw, 56dvh) }
+  .stage { height: min(68vw, 56dvh) }
 }
 
 @media (max-width: 34rem) {

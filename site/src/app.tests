@@ -75,3 +75,10 @@ test "leaving the tab lets go and stops the clock" {
   wait(1s)
   expect not is_burning(tab) and fuel(tab) == 33_000 - 22 and shown(tab, "#tilt") == "6°"
 }
+
+test "the page fits a phone, with the button on its first screen" {
+  tab = open_tab("/")
+  tab.resize(360, 640)
+  button = tab.bounding_box(css("#burn"))
+  expect not tab.overflows_horizontally(css("html")) and button.y + button.height <= 640.0
+}

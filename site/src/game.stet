@@ -7,7 +7,7 @@ const week_ms = 70.0
 const haste = 6.0
 
 // A hidden or stalled tab gets no frames, and mustn't skip a harvest when it comes back.
-const longest_frame_ms = 250.0
+pub const longest_frame_ms = 250.0
 
 pub type Phase = waiting | flying | paused | ended
 

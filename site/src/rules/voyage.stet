@@ -77,13 +77,13 @@ fn Voyage.upset_by(self, hazard: Hazard, week: Int) -> Text? {
   tilt = @ship.thrust
   if hazard != :kitchen and tilt <= hazard.limit { return none }
 
+  tops = @village.top_houses()
   match hazard {
     :cake => @marrying_in(week)?.names()
     :apples if not harvest_in(year_of(week)).has(week) => none
-    // The newest household looks after the orchard and the pond.
-    :apples | :pond => @village.houses.last()?.couple.names()
+    // The younger households take turns to look after the orchard and the pond.
+    :apples | :pond => tops[(year_of(week) + Int(hazard)) % tops.size].couple.names()
     :kitchen => {
-      tops = @village.top_houses()
       worst = try tops.max_by(house => strain(house, tilt))
       if upsets_kitchen(worst, tilt) { worst.couple.names() } else { none }
     }

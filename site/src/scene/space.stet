@@ -41,13 +41,13 @@ fn draw_sun(pen: Pen, x: F64, y: F64, progress: F64) {
 fn draw_planet(pen: Pen, finale: F64) {
   (x, y, radius) = (-40.0, 1900.0 - 1130.0 * finale, 1090.0)
   pen.save()
-  for haze in 1..=4 { disc(pen, "#9fdcff22", x, y, radius + 7.0 * F64(haze)) }
-  disc(pen, "#3c8fc9", x, y, radius)
+  for haze in [5.0, 14.0] { disc(pen, "#8fd0ff44", x, y, radius + haze) }
+  disc(pen, "#24639f", x, y, radius)
   pen.clip()
-  for patch in 0..130 {
+  for patch in 0..320 {
     (left, top) = (2000.0 * scatter(patch, 17) - 1000.0, 900.0 * scatter(patch, 18) - radius)
-    size = 35.0 + 70.0 * scatter(patch, 19)
-    (color, height) = if patch < 70 { ("#68b36b", 0.5) } else { ("#ffffff99", 0.1) }
+    size = 16.0 + 44.0 * scatter(patch, 19)
+    (color, height) = if patch < 230 { ("#55a070", 0.5) } else { ("#ffffff66", 0.1) }
     oval(pen, color, x + left, y + top, size, size * height)
   }
 

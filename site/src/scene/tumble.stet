@@ -68,6 +68,7 @@ fn Bit.land(edit self) {
 
 // Everything ends up in the pond, where it bobs for a moment and sinks.
 fn Bit.float(edit self, tilt: F64) {
+  @x = min(@x, pond.far_bank - 12.0)
   water = pond.surface(@x, tilt)
   if @y < water { return }
   (@y, @speed_x, @speed_y) = (water, 0.7 * @speed_x, 0.0)

@@ -30,7 +30,7 @@ polygon { fill: #ffab4a66; stroke: var(--flame); stroke-width: 2; vector-effect:
 .limit { inset-inline: 0; border-top: 1px dashed; color: #e3cf9e; transition: bottom 400ms }
 .limit span { position: absolute; z-index: 1; top: -0.6rem; left: 0.3rem; padding: 0 0.4rem; border-radius: 1rem; background: var(--panel) }
 #pond-limit { color: #7cc8ee }
-#pond-limit span { z-index: auto; left: auto; right: 0.3rem }
+#pond-limit span { left: auto; right: 0.3rem }
 
 .occasion {
   top: 0;

@@ -37,15 +37,20 @@ fn describe(marks: [Ship]) -> Text {
 
 pub view ForecastPanel() {
   <section class="forecast" class.good={@verdict.is_good} aria-label="Arrival forecast">
-    <h2>"Arrival forecast"</h2>
-    <p id="advice" role="status">{@verdict.advice}</p>
-    <Chart/>
-    <dl>
-      <dt class="pace">"At this pace"</dt>
-      <dd id="at-pace">{describe(@at_pace)}</dd>
-      <dt class="coast">"If you let go"</dt>
-      <dd id="coasting">{describe(@coasting)}</dd>
-    </dl>
+    if game.phase == :ended {
+      <h2>"The course we flew"</h2>
+      <Chart/>
+    } else {
+      <h2>"Arrival forecast"</h2>
+      <p id="advice" role="status">{@verdict.advice}</p>
+      <Chart/>
+      <dl>
+        <dt class="pace">"At this pace"</dt>
+        <dd id="at-pace">{describe(@at_pace)}</dd>
+        <dt class="coast">"If you let go"</dt>
+        <dd id="coasting">{describe(@coasting)}</dd>
+      </dl>
+    }
   </section>
 }
 

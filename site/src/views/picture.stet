@@ -25,7 +25,9 @@ fn animate(canvas: HTMLCanvasElement) {
   loop {
     paint_frame(canvas, pen)
     frame = await Window.next_frame()
-    advance(min((frame - last_frame) / 1000.0, longest_step))
+    seconds = min(frame - last_frame, game.longest_frame_ms) / 1000.0
+    steps = (seconds / longest_step).ceil().to_int_clamped(1, 10)
+    for _ in 0..steps { advance(seconds / F64(steps)) }
     last_frame = frame
   }
 }

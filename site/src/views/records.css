@@ -1,4 +1,5 @@
 .records { display: flex; flex-direction: column; min-height: 0; padding: 0.2rem 0.5rem 0.5rem 1rem }
+.pages { --background: var(--panel); --card: var(--panel); --border: var(--rule) }
 .pages { flex: 1; min-height: 0; margin: 0; padding: 0.4rem 0 0; overflow-y: auto; scrollbar-width: thin }
 
 ol { margin: 0; padding: 0 0.5rem 0 0; list-style: none }
@@ -9,5 +10,5 @@ small { color: var(--dim); font-size: 0.72rem }
 p { margin: 0; font: 1rem / 1.25 var(--font-heading) }
 
 @media (max-width: 56rem) {
-  .records { height: 26rem }
+  .records { height: 22rem }
 }

@@ -83,9 +83,9 @@ view Register() {
   })
 
   live columns = [
-    data_table.column("builder", "Builder"),
-    data_table.column("year", "Year", numeric: true),
-    data_table.column("lean", "Lean", numeric: true),
+    data_table.column("builder", "Builder", width: 80),
+    data_table.column("year", "Year", width: 80, numeric: true),
+    data_table.column("lean", "Lean", width: 80, numeric: true),
   ]
   live table = data_table.table(
     @listings,

@@ -23,6 +23,7 @@ test "the register lists a new house at the lean that its builder's life gives" 
   cells = tab.texts(css("tbody td")).filter(cell => not cell.is_empty())
   expect story.starts_with("{cells[0]}, ") and cells[1] == "2" and story.contains("at {cells[2]}.")
   expect cells[4..6] == ["before", "0.0°"]
+  expect tab.bounding_box(css("table")).width <= tab.bounding_box(css(".pages")).width
 
   // The wedding ended in a week from 63 to 103, by when the tilts add up to 1,599 or 2,799.
   age = story.split(',').list()[1].trim().to_float() else panic("the story has no age")
