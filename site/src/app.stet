@@ -12,19 +12,26 @@ import ./views/records { Records }
 import ./views/notice { Notice }
 import ./views/toolbar { Toolbar }
 
+// Whether the latest press of Space was the engine's. It can outlast the voyage.
+var is_space_taken = false
+
 // Space is the engine's wherever the focus is, so it never presses the button that was last
 // clicked.
 fn press_key(event: KeyEvent) {
-  if event.key == " " and game.phase != :ended {
-    event.prevent_default()
-    if not event.repeat { game.hold(:key(event.key)) }
+  if event.key == " " {
+    if not event.repeat {
+      @is_space_taken = game.phase != :ended
+      game.hold(:key(event.key))
+    }
+
+    if @is_space_taken { event.prevent_default() }
   } else if event.key is "p" | "P" and not (event.repeat or event.ctrl or event.meta) {
     game.toggle_pause()
   }
 }
 
 fn release_key(event: KeyEvent) {
-  if event.key == " " and game.is_held { event.prevent_default() }
+  if event.key == " " and @is_space_taken { event.prevent_default() }
   game.release(:key(event.key))
 }
 

@@ -23,6 +23,14 @@ fn tally(hazard: Hazard) -> Text {
 }
 
 pub view Arrival(fate: Fate) {
+  var is_ready = false
+
+  // On a phone, "Fly again" appears under a thumb that may still be tapping the engine.
+  task wait_for_thumb {
+    await sleep(1s)
+    @is_ready = true
+  }
+
   task keep_record {
     if fate != :orbit { return }
     spills = game.voyage.spill_count()
@@ -38,7 +46,9 @@ pub view Arrival(fate: Fate) {
       </ul>
     </div>
     <div class="next">
-      <button class="primary" on.click={game.start_over()}>"Fly again"</button>
+      <button class="primary" disabled={not @is_ready} on.click={game.start_over()}>
+        "Fly again"
+      </button>
       if @best.value is some(fewest) {
         <small id="best">"Best arrival: {fewest.with_noun("spill", "spills")}"</small>
       }

@@ -1,4 +1,4 @@
-import test_tabs { css, open_tab }
+import test_tabs { becomes_true, css, open_tab }
 import ../playing { fuel, shown, start_burning, wait_weeks }
 
 with test_tabs
@@ -11,7 +11,8 @@ test "a ship that's left to coast flies past just as forecast, and sets no recor
   wait_weeks(10)
   expect shown(tab, "#coasting") == "Fly past in Year 38, at 40.0 km/s"
 
-  wait_weeks(1960)
+  wait_weeks(1930)
+  expect becomes_true(2s, () => tab.is_visible("Fly again")) and tab.is_disabled("Fly again")
   expect shown(tab, ".arrival h2") == "We flew past in Year 38, at 40.0 km/s"
   expect shown(tab, "#verdict").ends_with("houses stand straight.")
   expect not tab.is_visible(css("#best"))
@@ -33,7 +34,10 @@ test "a late, hard burn reaches orbit, and its spills are tallied and remembered
   start_burning(tab, 1018)
   expect shown(tab, "#at-pace") == "Orbit in Year 46" and tab.is_visible("Braking done")
 
+  // A Space that's still held on arrival mustn't press the button that has the focus.
+  tab.focus("Start over")
   wait_weeks(30)
+  tab.key_repeat("space")
   tab.key_up("space")
   expect shown(tab, ".arrival h2") == "Home at last, in Year 46"
 
