@@ -1,6 +1,7 @@
 // The buttons beside the title.
 import icons { Icon }
 import widgets/dialog
+import ../sound
 import ../game
 import ../preferences
 
@@ -25,6 +26,12 @@ action ask_to_start_over() {
 
 pub view Toolbar() {
   <div class="tools">
+    <Tool
+      name="Sound"
+      icon={if sound.is_on { icons.volume_2 } else { icons.volume_x }}
+      aria-pressed={sound.is_on}
+      on.click={sound.toggle()}
+    />
     <Tool
       name="Villagers' view"
       icon={icons.eye}

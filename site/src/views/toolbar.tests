@@ -1,5 +1,5 @@
 import test_tabs { open_tab }
-import ../playing { fuel, is_burning, start_burning, wait_weeks }
+import ../playing { fuel, is_burning, shown, start_burning, wait_weeks }
 
 with test_tabs
 
@@ -38,4 +38,14 @@ test "starting over asks first" {
   tab.click("Start over")
   tab.click("Abandon it")
   expect tab.is_visible("We're going too fast for our new sun.") and fuel(tab) == 33_000
+}
+
+test "sound is off until it's asked for, is remembered, and plays through a spill" {
+  tab = open_tab("/")
+  tab.set_frame_rate(10)
+  expect tab.attribute("Sound", "aria-pressed") == "false"
+  tab.click("Sound")
+  tab.reload()
+  start_burning(tab, 14)
+  expect tab.attribute("Sound", "aria-pressed") == "true" and shown(tab, "#spills") == "1"
 }
