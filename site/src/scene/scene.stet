@@ -5,16 +5,24 @@ import ./folk
 import ./houses
 import ./hull
 import ./land
-import ./motion { Motion }
+import ./motion { Motion, longest_step }
 import ./paint { Pen }
 import ./orchard
 import ./pond
 import ./space
+import browser
 
 pub type Scene { pub readonly motion: Motion, commotion: Commotion, entries_seen: Int }
 
 pub fn Scene.new() -> Scene {
   Scene { motion: Motion {}, commotion: Commotion(), entries_seen: 0 }
+}
+
+// The scene ten seconds after a voyage has ended, when everything has come to rest.
+pub fn Scene.settled(voyage: Voyage) -> Scene {
+  var scene = Scene { ..Scene(), entries_seen: voyage.entries.size }
+  while scene.motion.seconds < 10.0 { scene.advance(voyage, F64(voyage.ship.latest_week()), longest_step, false) }
+  scene
 }
 
 pub fn Scene.advance(edit self, voyage: Voyage, week: F64, seconds: F64, is_calm: Bool) {
@@ -28,6 +36,8 @@ pub fn Scene.advance(edit self, voyage: Voyage, week: F64, seconds: F64, is_calm
 
 // Draws one frame, from the back of the picture to the front.
 pub fn Scene.draw(self, pen: Pen, voyage: Voyage) {
+  pen.line_cap = :round
+  pen.line_join = :round
   space.draw(pen, @motion, voyage.ship.fate())
   hull.draw_engine(pen, @motion)
   hull.draw_body(pen, voyage.ship.fuel)

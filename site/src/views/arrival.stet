@@ -2,6 +2,7 @@
 import icons { Icon }
 import storage
 import ../game
+import ../postcard
 import ../rules/ending { headline, skyline_summary, verdict }
 import ../rules/ship { Fate }
 import ../rules/spills { Hazard }
@@ -48,6 +49,9 @@ pub view Arrival(fate: Fate) {
     <div class="next">
       <button class="primary" disabled={not @is_ready} on.click={game.start_over()}>
         "Fly again"
+      </button>
+      <button disabled={not @is_ready} on.click={postcard.download(game.voyage, fate)}>
+        "Save a postcard"
       </button>
       if @best.value is some(fewest) {
         <small id="best">"Best arrival: {fewest.with_noun("spill", "spills")}"</small>

@@ -17,6 +17,11 @@ test "a ship that's left to coast flies past just as forecast, and sets no recor
   expect shown(tab, "#verdict").ends_with("houses stand straight.")
   expect not tab.is_visible(css("#best"))
 
+  wait_weeks(15)
+  tab.click("Save a postcard")
+  expect becomes_true(20s, () => tab.downloads().size == 1)
+  expect tab.downloads()[0].name == "village-under-thrust.png"
+
   // The engine is finished with.
   tab.press("space")
   wait_weeks(10)

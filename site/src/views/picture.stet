@@ -55,8 +55,6 @@ fn paint_frame(canvas: HTMLCanvasElement, pen: Pen) {
 
   pen.clear_rect(0, 0, width, height)
   pen.save()
-  pen.line_cap = :round
-  pen.line_join = :round
   pen.scale(sharpness, sharpness)
   view_from.aim(pen)
   @scene.draw(pen, game.voyage)

@@ -1,0 +1,40 @@
+// A picture of the finished village, to keep or to send to a friend.
+import ./rules/ending { headline, skyline_summary }
+import ./rules/ship { Fate }
+import ./rules/voyage { Voyage }
+import ./scene/camera { Camera }
+import ./scene/paint { Pen, box }
+import ./scene/scene { Scene }
+import browser
+
+const width = 1600
+const height = 1040
+const picture_height = 880.0
+
+pub fn download(voyage: Voyage, fate: Fate) {
+  canvas = document.create_element("canvas")
+  canvas.width = width
+  canvas.height = height
+  pen = canvas.get_context("2d") else return
+  box(pen, "#080a1c", 0.0, 0.0, F64(width), picture_height)
+  pen.save()
+  Camera { width: F64(width), height: picture_height }.aim(pen)
+  Scene.settled(voyage).draw(pen, voyage)
+  pen.restore()
+  draw_caption(pen, voyage, fate)
+  canvas.to_blob(found => {
+    if found is some(blob) { Files.download(File([blob], "village-under-thrust.png")) }
+  })
+}
+
+fn draw_caption(pen: Pen, voyage: Voyage, fate: Fate) {
+  box(pen, "#f6ecd6", 0.0, picture_height, F64(width), F64(height) - picture_height)
+  pen.fill_style = "#33150a"
+  pen.font = "bold 50px Georgia, serif"
+  pen.fill_text(headline(voyage, fate), 50, picture_height + 72.0)
+  pen.font = "italic 30px Georgia, serif"
+  spills = voyage.spill_count().with_noun("spill", "spills")
+  pen.fill_text("{skyline_summary(voyage)} We had {spills}.", 50, picture_height + 122.0)
+  pen.text_align = :right
+  pen.fill_text("The Village Under Thrust", width - 50, picture_height + 122.0)
+}
