@@ -16,6 +16,17 @@
   --panel-radius: 14px;
 }
 
+/* Stet's own parts take their surfaces from these. */
+:root, main {
+  --background: #161b35;
+  --card: #161b35;
+  --popover: #1e2444;
+  --secondary: #283056;
+  --muted: #222949;
+  --accent: #283056;
+  --border: #2c3358;
+}
+
 body { background: var(--night) }
 
 main {

@@ -1,11 +1,11 @@
 // A picture of the finished village, to keep or to send to a friend.
+import browser
 import ./rules/ending { headline, skyline_summary }
 import ./rules/ship { Fate }
 import ./rules/voyage { Voyage }
 import ./scene/camera { Camera }
 import ./scene/paint { Pen, box }
 import ./scene/scene { Scene }
-import browser
 
 const width = 1600
 const height = 1040

@@ -38,9 +38,12 @@ pub fn couples_from(seed: Int) -> List<Couple> {
   for index in 0..founding_couples + lamp_years / 2 {
     year = 2 * (index - founding_couples + 1)
     start = first_week_of(year) + wedding_dates[rng.below(wedding_dates.size)]
+
+    // When the names run out they come round again, one along, so that no couple is repeated.
+    turn = 2 * index + 2 * index / pool.size
     couples.push(Couple {
-      builder: newlywed(edit rng, pool[2 * index % pool.size], start),
-      partner: newlywed(edit rng, pool[(2 * index + 1) % pool.size], start),
+      builder: newlywed(edit rng, pool[turn % pool.size], start),
+      partner: newlywed(edit rng, pool[(turn + 1) % pool.size], start),
       wedding: Span { start, end: start + wedding_weeks },
     })
   }

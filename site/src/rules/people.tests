@@ -3,6 +3,7 @@ import ./calendar { harvest_in, year_of }
 test "weddings come in order, between living adults, and never at harvest" (seed: Int) {
   couples = couples_from(seed)
   expect couples.count(couple => couple.wedding.end <= 0) == founding_couples
+  expect Set.of(couples.map(couple => couple.names())).size == couples.size
   for index, couple in couples {
     wedding = couple.wedding
     harvest = harvest_in(year_of(wedding.start))

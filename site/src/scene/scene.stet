@@ -1,4 +1,5 @@
 // The whole moving picture of one voyage.
+import browser
 import ../rules/voyage { Voyage }
 import ./commotion { Commotion }
 import ./folk
@@ -10,7 +11,6 @@ import ./paint { Pen }
 import ./orchard
 import ./pond
 import ./space
-import browser
 
 pub type Scene { pub readonly motion: Motion, commotion: Commotion, entries_seen: Int }
 
@@ -21,7 +21,10 @@ pub fn Scene.new() -> Scene {
 // The scene ten seconds after a voyage has ended, when everything has come to rest.
 pub fn Scene.settled(voyage: Voyage) -> Scene {
   var scene = Scene { ..Scene(), entries_seen: voyage.entries.size }
-  while scene.motion.seconds < 10.0 { scene.advance(voyage, F64(voyage.ship.latest_week()), longest_step, false) }
+  while scene.motion.seconds < 10.0 {
+    scene.advance(voyage, F64(voyage.ship.latest_week()), longest_step, false)
+  }
+
   scene
 }
 

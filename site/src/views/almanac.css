@@ -38,14 +38,14 @@ polygon { fill: #ffab4a66; stroke: var(--flame); stroke-width: 2; vector-effect:
   flex-direction: column;
   align-items: center;
   justify-content: space-between;
-  padding-top: 0.5rem;
+  padding-top: 0.25rem;
   border-radius: 0 0 8px 8px;
   color: #1d1630;
   font-weight: 700;
 }
 
 .occasion :global(svg) { width: min(1.3rem, 85%); height: 1.3rem }
-.occasion span { writing-mode: vertical-rl; line-height: 1 }
+.occasion span { margin-top: auto; writing-mode: vertical-rl; line-height: 1 }
 .occasion small { color: inherit; font-size: inherit }
 .apples { background: #a5d47f }
 .cake { background: #f5b0cb }

@@ -1,5 +1,4 @@
 .records { display: flex; flex-direction: column; min-height: 0; padding: 0.2rem 0.5rem 0.5rem 1rem }
-.pages { --background: var(--panel); --card: var(--panel); --border: var(--rule) }
 .pages { flex: 1; min-height: 0; margin: 0; padding: 0.4rem 0 0; overflow-y: auto; scrollbar-width: thin }
 
 ol { margin: 0; padding: 0 0.5rem 0 0; list-style: none }
