@@ -7,8 +7,11 @@ import ./ship { Thrust, max_thrust }
 const plot_order = [2, 4, 0, 6, 3, 1, 5, 3, 1, 4, 6, 2, 0, 3, 5, 1, 4, 6]
 pub const plot_count = 7
 
-// `lean` is in tenths of a degree, and `built` is a week.
-pub data House { couple: Couple, built: Size, lean: Int }
+// A lean is in tenths of a degree, and can be no more than the engine can tilt the village.
+pub type Lean = Int where 0 <= it <= 10 * max_thrust
+
+// `built` is a week.
+pub data House { couple: Couple, built: Size, lean: Lean }
 
 // `tilts` has the tilt of each week that has passed, in degrees.
 pub type Village { pub readonly tilts: List<Thrust>, pub readonly houses: List<House> }

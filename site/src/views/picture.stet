@@ -77,7 +77,7 @@ pub view Picture() {
     aria-label="A village of {game.voyage.village.houses.size} houses under a starship's dome"
     on.mount={await animate(element)}
     on.pointermove={@pointer = (event.x, event.y)}
-    on.click={@pointer = (event.x, event.y)}
+    on.pointerup={@pointer = (event.x, event.y)}
     on.pointerleave={if not event.touch { @pointer = none }}
   ></canvas>
   if @pointed_house is some(house) { <Plaque house={house}/> }
