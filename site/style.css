@@ -17,7 +17,7 @@
 }
 
 /* Stet's own parts take their surfaces from these. */
-:root, main {
+.dark {
   --background: #161b35;
   --card: #161b35;
   --popover: #1e2444;
