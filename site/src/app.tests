@@ -82,3 +82,11 @@ test "the page fits a phone, with the button on its first screen" {
   button = tab.bounding_box(css("#burn"))
   expect not tab.overflows_horizontally(css("html")) and button.y + button.height <= 640.0
 }
+
+test "random clicks and keys break nothing" {
+  set_time_limit(3m)
+  tab = open_tab("/")
+  tab.set_frame_rate(4)
+  tab.run_random_steps(40)
+  expect 0 <= fuel(tab) <= 33_000
+}

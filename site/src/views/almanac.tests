@@ -1,4 +1,4 @@
-import test_tabs { css, open_tab }
+import test_tabs { BrowserTab, becomes_true, css, open_tab }
 import ../playing { start_burning, wait_weeks }
 
 with test_tabs
@@ -29,4 +29,27 @@ test "the kitchens' limits rise as leaning houses are built" {
   // Every top house now leans, and the steepest can no longer bear a level floor.
   expect not tab.is_visible("Kitchens spill over 16°") and tab.is_visible(css("#kitchen-limit"))
   expect tab.is_visible(css("#kitchen-floor"))
+}
+
+// How many of the strip's 32 degrees lie below an element's lower edge.
+fn degrees_below(tab: BrowserTab, selector: Str) -> F64 {
+  strip = tab.bounding_box(css(".now"))
+  found = tab.bounding_boxes(css(selector))[0]
+  (32.0 * (strip.y + strip.height - found.y - found.height) / strip.height).round()
+}
+
+test "every limit is drawn at its own height" {
+  tab = open_tab("/")
+  heights = [".cake", ".apples", "#kitchen-limit", "#pond-limit"].map(it => degrees_below(tab, it))
+  expect heights == [4.0, 6.0, 16.0, 24.0]
+}
+
+test "a cake falls while its wedding is on the line marked now" {
+  set_time_limit(3m)
+  tab = open_tab("/")
+  tab.set_frame_rate(10)
+  start_burning(tab, 55)
+  expect becomes_true(4s, () => tab.is_visible(css(".cake.spoiled")))
+  wedding = tab.bounding_box(css(".cake.spoiled"))
+  expect wedding.x <= tab.bounding_box(css(".now")).x <= wedding.x + wedding.width
 }

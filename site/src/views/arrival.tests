@@ -33,7 +33,8 @@ test "a late, hard burn reaches orbit, and its spills are tallied and remembered
   set_time_limit(5m)
   tab = open_tab("/")
   tab.set_frame_rate(4)
-  tab.store(:local, "fewest-spills", "500")
+  record = each(12, 500)
+  tab.store(:local, "fewest-spills", "{record}")
   tab.press("space")
   wait_weeks(1300)
   start_burning(tab, 1018)
@@ -52,9 +53,9 @@ test "a late, hard burn reaches orbit, and its spills are tallied and remembered
   expect tab.texts(css(".arrival li"))
     == ["10 cakes toppled", "19 harvests lost", "25 kitchens upset", "25 floods"]
 
-  spills = shown(tab, "#spills")
-  expect shown(tab, "#best") == "Best arrival: {spills} spills"
-  expect tab.stored(:local, "fewest-spills") == spills
+  expect shown(tab, "#spills") == "79"
+  expect shown(tab, "#best") == "Best arrival: {min(record, 79)} spills"
+  expect tab.stored(:local, "fewest-spills") == "{min(record, 79)}"
 
   tab.click("Fly again")
   expect tab.texts(css(".gauges dd")) == ["Spring, Year 1", "0°", "40.0 km/s", "33,000", "0"]
