@@ -71,6 +71,8 @@ h1 span { display: inline-block; color: var(--flame); transform: skewX(12deg) }
 aside { grid-area: side; display: grid; grid-template: auto minmax(0, 1fr) / minmax(0, 1fr); gap: 0.7rem; min-height: 0 }
 aside > section { border: 1px solid var(--rule); border-radius: var(--panel-radius); background: var(--panel) }
 
+.records :is(table, thead, tr, th, td) { --row-background: var(--panel); background: var(--panel) }
+
 @media (max-width: 68rem) {
   main > header { grid-template: "title tools" "gauges gauges" / 1fr auto }
 }
