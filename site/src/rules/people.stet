@@ -31,8 +31,22 @@ pub data Couple { builder: Person, partner: Person, wedding: Span }
 
 pub fn Couple.names(self) -> Text { "{@builder.name} and {@partner.name}" }
 
+// Weddings come in order and at least a year apart, and each builder is grown up by then.
+pub spec fn is_well_planned(couples: [Couple]) -> Bool {
+  every later, couple in couples {
+    couple.wedding.start - couple.builder.born >= 19 * weeks_per_year
+      and couple.wedding.end == couple.wedding.start + wedding_weeks
+      and every earlier in 0..later {
+        couples[earlier].wedding.end + weeks_per_year <= couple.wedding.start
+      }
+  }
+}
+
 // The founders, and then a couple for every other year, in the order of their weddings.
 pub fn couples_from(seed: Int) -> List<Couple> {
+  claim result.size == 55 and is_well_planned(result)
+  claim every index, couple in result { (couple.wedding.end <= 0) == (index < founding_couples) }
+
   var rng = random.new(seed), pool = names, couples = List<Couple>()
   rng.shuffle(edit pool)
   for index in 0..founding_couples + lamp_years / 2 {
