@@ -34,7 +34,7 @@ pub fn Couple.names(self) -> Text { "{@builder.name} and {@partner.name}" }
 // Weddings come in order and at least a year apart, and each builder is grown up by then.
 pub spec fn is_well_planned(couples: [Couple]) -> Bool {
   every later, couple in couples {
-    couple.wedding.start - couple.builder.born >= 19 * weeks_per_year
+    -50 * weeks_per_year <= couple.builder.born <= couple.wedding.start - 19 * weeks_per_year
       and couple.wedding.end == couple.wedding.start + wedding_weeks
       and every earlier in 0..later {
         couples[earlier].wedding.end + weeks_per_year <= couple.wedding.start

@@ -29,6 +29,14 @@ spec fn is_average(lean: Int, tilts: [Thrust], born: Int) -> Bool {
   -weeks <= 2 * error <= weeks
 }
 
+pub proof fn gentle_tilts_build_gently(village: Village) {
+  require every tilt in village.tilts { tilt <= 4 }
+  claim every house in village.houses { house.lean <= 40 } by {
+    lived = village.tilts[..house.built][max(house.couple.builder.born, 0)..]
+    prove lived.sum() <= 4 * lived.size
+  }
+}
+
 pub fn Village.new() -> Village { Village { tilts: [], houses: [] } }
 
 pub fn Village.live_through(edit self, tilt: Thrust) {
@@ -51,9 +59,11 @@ pub fn Village.build_for(edit self, couple: Couple) {
   })
 }
 
-pub fn plot_of(index: Int) -> Int { plot_order[index % plot_order.size] }
+pub fn plot_of(index: Size) -> Int { plot_order[index % plot_order.size] }
 
-pub fn Village.is_on_top(self, index: Int) -> Bool {
+pub fn Village.is_on_top(self, index: Size) -> Bool {
+  claim result == every later in index + 1..@houses.size { plot_of(later) != plot_of(index) }
+
   for later in index + 1..@houses.size {
     if plot_of(later) == plot_of(index) { return false }
   }
@@ -63,6 +73,15 @@ pub fn Village.is_on_top(self, index: Int) -> Bool {
 
 // Only these sway enough to spill, since the others are held steady by the weight above them.
 pub fn Village.top_houses(self) -> List<House> {
+  claim result.is_empty() == @houses.is_empty()
+  claim every index, house in @houses {
+    if @is_on_top(index) { result.has(house) }
+  }
+
+  claim every top in result {
+    any index, house in @houses { house == top and @is_on_top(index) }
+  }
+
   var found = List<House>()
   for index, house in @houses {
     if @is_on_top(index) { found.push(house) }

@@ -1,9 +1,13 @@
 // One whole game: the ship, and the village inside it, a week at a time.
 import ./calendar { harvest_in, year_of }
 import ./people { Couple, couples_from, founding_couples, is_well_planned }
-import ./ship { Ship }
+import ./ship { Ship, Thrust }
+import ./spill_rules {
+  are_spaced, are_true, is_harvest_saved, is_spill_of, is_too_steep, miss_none, spilled_lately,
+  was_on_top,
+}
 import ./spills { Entry, Hazard, is_mopping, strain, upsets_kitchen }
-import ./village { Village }
+import ./village { Village, gentle_tilts_build_gently }
 
 pub type Voyage {
   pub readonly ship: Ship,
@@ -23,6 +27,10 @@ pub type Voyage {
   claim every index, house in @village.houses {
     house.couple == @couples[index] and house.built == max(house.couple.wedding.end, 0)
   }
+  // Between them, these three leave just one possible record of spills.
+  claim are_true(@entries, @village.tilts, @couples, @village.houses)
+  claim miss_none(@entries, @village.tilts, @couples, @village.houses)
+  claim are_spaced(@entries)
   // No method moves a wedding, or straightens, moves or pulls down a house.
   claim every method {
     @couples == old @couples
@@ -46,6 +54,7 @@ pub fn Voyage.new(seed: Int) -> Voyage {
 
 pub fn Voyage.pass_week(edit self, is_held: Bool) {
   require @ship.is_under_way()
+  claim never panics
 
   // The real ship moves just as the forecast's does, and the village feels its thrust.
   claim @ship == (old @ship).after_week(is_held)
@@ -58,27 +67,73 @@ pub fn Voyage.pass_week(edit self, is_held: Bool) {
   @ship = ship
   @presses.push(is_held)
   @village.live_through(@ship.thrust)
-  if week + 1 == harvest_in(year_of(week)).end and not is_mopping(@entries, :apples, week) {
-    @entries.push(Entry { week, event: :harvest_saved })
-  }
-
   if @couples.first_where(couple => couple.wedding.end == week + 1) is some(newlyweds) {
     @entries.push(Entry { week, event: :house_built(@village.houses.size) })
     @village.build_for(newlyweds)
   }
+
+  if @has_just_saved_harvest() { @entries.push(Entry { week, event: :harvest_saved }) }
+}
+
+fn Voyage.has_just_saved_harvest(self) -> Bool {
+  claim result == is_harvest_saved(@ship.week - 1, @village.tilts)
+
+  week = @ship.latest_week()
+  week + 1 == harvest_in(year_of(week)).end and not is_mopping(@entries, :apples, week)
 }
 
 pub fn Voyage.marrying_in(self, week: Int) -> read Couple? {
   @couples.first_where(couple => couple.wedding.has(week))
 }
 
-pub fn Voyage.spill_count(self) -> Int { @entries.count(entry => entry.hazard() is not none) }
+// A pilot who never tilts the village by over 4° is blamed for nothing.
+pub proof fn gentle_voyage_spills_nothing(voyage: Voyage) {
+  require every tilt in voyage.village.tilts { tilt <= 4 }
+  claim voyage.spill_count() == 0
+
+  gentle_tilts_build_gently(voyage.village)
+  prove every entry in voyage.entries { entry.event is not :spill(_, _, _) }
+}
+
+// Mopping up last year's apples never lets a pilot get away with spoiling this year's.
+pub proof fn spoiled_harvest_is_counted(voyage: Voyage, week: Size) {
+  require 30 <= week % 52 < 38
+  require week < voyage.ship.week and voyage.village.tilts[week] > 6
+  claim any entry in voyage.entries { is_spill_of(entry, :apples) and entry.week / 52 == week / 52 }
+}
+
+// The player's score.
+pub fn Voyage.spill_count(self) -> Int {
+  claim result == @entries.count(entry => entry.event is :spill(_, _, _))
+  claim result == @spills_of(:cake) + @spills_of(:apples) + @spills_of(:kitchen) + @spills_of(:pond)
+
+  @entries.count(entry => entry.hazard() is not none)
+}
 
 pub fn Voyage.spills_of(self, hazard: Hazard) -> Int {
+  claim result == @entries.count(entry => is_spill_of(entry, hazard))
+
   @entries.count(entry => entry.hazard() == hazard)
 }
 
-fn Voyage.spills_in(self, week: Int, tilt: Int) -> List<Entry> {
+fn Voyage.spills_in(self, week: Size, tilt: Thrust) -> List<Entry> {
+  proved require week == @ship.week
+  claim every entry in result {
+    entry.week == week
+      and entry.event is :spill(hazard, steepness, _)
+      and steepness == tilt
+      and is_too_steep(hazard, week, tilt, @couples, @village.houses)
+      and not spilled_lately(@entries, hazard, week)
+  }
+
+  claim every hazard: Hazard {
+    if is_too_steep(hazard, week, tilt, @couples, @village.houses) {
+      spilled_lately(@entries, hazard, week) or spilled_lately(result, hazard, week)
+    }
+  }
+
+  claim are_spaced(result)
+
   Hazard.all.filter_map(hazard => {
     names = try @upset_by(hazard, week, tilt)
     if is_mopping(@entries, hazard, week) { return none }
@@ -87,10 +142,17 @@ fn Voyage.spills_in(self, week: Int, tilt: Int) -> List<Entry> {
 }
 
 // The couple who suffer this kind of spill at this tilt, or none if the tilt is safe.
-fn Voyage.upset_by(self, hazard: Hazard, week: Int, tilt: Int) -> Text? {
+fn Voyage.upset_by(self, hazard: Hazard, week: Size, tilt: Thrust) -> Text? {
+  proved require week == @ship.week
+  claim (result is not none) == is_too_steep(hazard, week, tilt, @couples, @village.houses)
+
   if hazard != :kitchen and tilt <= hazard.limit { return none }
 
   tops = @village.top_houses()
+  prove every index in 0..@village.houses.size {
+    was_on_top(@village.houses, index, week) == @village.is_on_top(index)
+  }
+
   match hazard {
     :cake => @marrying_in(week)?.names()
     :apples if not harvest_in(year_of(week)).has(week) => none
@@ -98,6 +160,7 @@ fn Voyage.upset_by(self, hazard: Hazard, week: Int, tilt: Int) -> Text? {
     :apples | :pond => tops[(year_of(week) + Int(hazard)) % tops.size].couple.names()
     :kitchen => {
       worst = try tops.max_by(house => strain(house, tilt))
+      prove every top in tops { strain(top, tilt) <= strain(worst, tilt) }
       if upsets_kitchen(worst, tilt) { worst.couple.names() } else { none }
     }
   }
