@@ -35,11 +35,19 @@ pub type Ship {
   claim cruise_speed - @speed <= full_tank - @fuel
 
 pub fn Ship.new() -> Ship {
+  claim never panics
+  claim result.week == 0 and result.speed == 40_000 and result.thrust == 0
+  claim result.fuel - (result.speed - 10_000) == 3_000
+
   Ship { week: 0, distance: whole_distance, speed: cruise_speed, fuel: full_tank, thrust: 0 }
 }
 
 // How the voyage ended, or none while it goes on.
 pub fn Ship.fate(self) -> Fate? {
+  claim (result == :orbit) == (@distance == 0 and @speed == 10_000)
+  claim (result == :flyby) == (@distance == 0 and @speed > 10_000)
+  claim (result == :dark) == (@distance > 0 and @week == 100 * 52)
+
   if @distance == 0 {
     return if @is_slow_enough() { :orbit } else { :flyby }
   }
@@ -62,6 +70,9 @@ pub fn Ship.spare_fuel(self) -> Int { @fuel - (@speed - orbit_speed) }
 
 // The ship one week later, given whether the button is held for that week.
 pub fn Ship.after_week(self, is_held: Bool) -> Ship {
+  claim never panics
+  claim terminates
+
   // Fuel never returns, and what's spent is the thrust, plus the cost of lighting a cold engine.
   claim result.fuel <= @fuel
   claim @fuel - result.fuel
@@ -90,6 +101,12 @@ pub fn Ship.after_week(self, is_held: Bool) -> Ship {
   speed = @speed - thrust
   fuel = if thrust == 0 { @fuel } else { @fuel - thrust - @cost_to_light() }
   Ship { week: @week + 1, distance: max(@distance - speed, 0), speed, fuel, thrust }
+}
+
+// The ship after the button has been held or left alone for one week after another.
+pub spec fn after_presses(ship: Ship, presses: [Bool]) -> Ship {
+  is_held = presses.last() else return ship
+  after_presses(ship, presses[..presses.size - 1]).after_week(is_held)
 }
 
 fn Ship.cost_to_light(self) -> Int {

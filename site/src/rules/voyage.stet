@@ -1,7 +1,7 @@
 // One whole game: the ship, and the village inside it, a week at a time.
 import ./calendar { harvest_in, year_of }
 import ./people { Couple, couples_from, founding_couples, is_well_planned }
-import ./ship { Ship, Thrust }
+import ./ship { Ship, Thrust, after_presses }
 import ./spill_rules {
   are_spaced, are_true, is_harvest_saved, is_spill_of, is_too_steep, miss_none, spilled_lately,
   was_on_top,
@@ -19,6 +19,8 @@ pub type Voyage {
 }
   // The village misses no week of the voyage.
   claim @village.tilts.size == @ship.week and @presses.size == @ship.week
+  // The ship, with its fuel, is just what the player's presses have made it.
+  claim @ship == after_presses(Ship(), @presses)
   // Every wedding that's over has brought one house, as it ended, and there are no other houses.
   claim is_well_planned(@couples) and founding_couples <= @village.houses.size <= @couples.size
   claim every index, couple in @couples {
@@ -31,6 +33,10 @@ pub type Voyage {
   claim are_true(@entries, @village.tilts, @couples, @village.houses)
   claim miss_none(@entries, @village.tilts, @couples, @village.houses)
   claim are_spaced(@entries)
+  // No method takes back a press or gives back fuel.
+  claim every method {
+    @presses.starts_with(old @presses) and @ship.fuel <= old @ship.fuel
+  }
   // No method moves a wedding, or straightens, moves or pulls down a house.
   claim every method {
     @couples == old @couples
@@ -55,6 +61,7 @@ pub fn Voyage.new(seed: Int) -> Voyage {
 pub fn Voyage.pass_week(edit self, is_held: Bool) {
   require @ship.is_under_way()
   claim never panics
+  claim terminates
 
   // The real ship moves just as the forecast's does, and the village feels its thrust.
   claim @ship == (old @ship).after_week(is_held)
@@ -66,6 +73,7 @@ pub fn Voyage.pass_week(edit self, is_held: Bool) {
   @entries.append(@spills_in(week, ship.thrust))
   @ship = ship
   @presses.push(is_held)
+  prove @ship == after_presses(Ship(), @presses)
   @village.live_through(@ship.thrust)
   if @couples.first_where(couple => couple.wedding.end == week + 1) is some(newlyweds) {
     @entries.push(Entry { week, event: :house_built(@village.houses.size) })

@@ -1,19 +1,15 @@
 // The arrival forecast, in words and as a chart of speed against the distance flown.
 import ../game
 import ../rules/calendar { year_of }
-import ../rules/forecast { Plan, course }
+import ../rules/forecast { Plan, course, course_flown, course_if_let_go }
 import ../rules/outlook { outlook }
 import ../rules/ship { Ship, cruise_speed, orbit_speed, speed_text, whole_distance }
 
 live pace = Plan.same_pace(game.voyage.presses)
 live verdict = outlook(game.voyage.ship, @pace)
 live at_pace = course(game.voyage.ship, @pace)
-live coasting = course(game.voyage.ship, Plan.coast())
-
-live so_far = {
-  replay = course(Ship(), Plan { start: 0, presses: game.voyage.presses })
-  replay.filter(mark => mark.week < game.voyage.ship.week) + [game.voyage.ship]
-}
+live coasting = course_if_let_go(game.voyage.ship)
+live so_far = course_flown(game.voyage)
 
 fn chart_x(distance: Int) -> F64 { 282.0 - 274.0 * F64(distance) / F64(whole_distance) }
 

@@ -29,3 +29,38 @@ test "after two years of burning, the words and the chart give both futures" {
     and paced.ends_with(",85.0")
     and not paced.contains("282.0")
 }
+
+// The points of a line that starts in week `from`, and has a bend at each new year up to `to`.
+fn expected_line(from: Int, to: Int, is_held: fn(Int) -> Bool) -> Text {
+  var ship = Ship(), bends = List<Text>()
+  for week in 0..=to {
+    is_last = week == to or ship.fate() is not none
+    if week == from or is_last or (week > from and week % 52 == 0) {
+      x = 282.0 - 274.0 * F64(ship.distance) / 78_000_000.0
+      y = 110.0 - 100.0 * F64(ship.speed) / 40_000.0
+      bends.push("{x.to_fixed(1)},{y.to_fixed(1)}")
+    }
+
+    if is_last { break }
+    ship = ship.after_week(is_held(week))
+  }
+
+  bends.join(" ")
+}
+
+fn was_held(week: Int) -> Bool { week < 30 or 70 <= week < 115 }
+
+test "every point of the chart's three lines is right, for a pilot who burns, rests and burns" {
+  set_time_limit(3m)
+  tab = open_tab("/")
+  start_burning(tab, 30)
+  tab.key_up("space")
+  wait_weeks(40)
+  tab.key_down("space")
+  wait_weeks(45)
+
+  expect tab.attribute(css("polyline.so-far"), "points") == expected_line(0, 115, was_held)
+  expect tab.attribute(css("polyline.coast"), "points") == expected_line(115, 5200, was_held)
+  expect tab.attribute(css("polyline.pace"), "points")
+    == expected_line(115, 5200, week => was_held(week % 115))
+}
