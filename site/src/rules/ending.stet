@@ -16,7 +16,7 @@ pub fn headline(voyage: Voyage, fate: Fate) -> Text {
 pub fn verdict(voyage: Voyage, fate: Fate) -> Text {
   match fate {
     :orbit => "The village will remember you as {nickname(voyage.spill_count())}."
-    :flyby if voyage.ship.spare_fuel() < 0 =>
+    :flyby if voyage.ship.is_short_of_fuel() =>
       "Lighting the engine costs fuel, so try fewer, longer burns."
     :flyby => "Everyone waved. Next time, burn a little more each year."
     :dark => "It's a long way to go by candle. Next time, keep some speed for later."

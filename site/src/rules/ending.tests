@@ -9,6 +9,12 @@ test "a pilot who tapped the tank dry is told why" {
   expect voyage.ship.fate() == :flyby and verdict(voyage, :flyby).starts_with("Lighting the engine")
 }
 
+test "so is one who left too little to light the engine again" {
+  voyage = played(1, 5200, it => it.ship.week < 600 and it.ship.week % 2 == 0)
+  expect voyage.ship.spare_fuel() == 0
+    and verdict(voyage, :flyby).starts_with("Lighting the engine")
+}
+
 test "a voyage that slowed too soon ends with the lamp, and names its steepest house" {
   voyage = played(1, 5200, _ => true)
   expect headline(voyage, :dark) == "The lamp went out in Year 100"

@@ -23,7 +23,7 @@ pub fn outlook(ship: Ship, pace: Plan) -> Outlook {
 
   end = arrival(ship, pace)
   if end.fate() == :orbit { return :on_course }
-  if ship.spare_fuel() < 0 { return :short_of_fuel }
+  if ship.is_short_of_fuel() { return :short_of_fuel }
   if coasting == :dark { return :too_slow }
   if arrival(ship, Plan.full_burn()).fate() == :flyby { return :too_late }
   if end.spare_fuel() < 0 { return :wasteful }

@@ -17,3 +17,10 @@ test "too much tapping leaves the ship short of fuel" {
   for _ in 0..301 { ship = ship.after_week(true).after_week(false) }
   expect outlook(ship, yearly(40)) == :short_of_fuel
 }
+
+test "a cold engine with nothing left for lighting it is short of fuel too" {
+  var ship = Ship()
+  for _ in 0..300 { ship = ship.after_week(true).after_week(false) }
+  expect ship.spare_fuel() == 0 and ship.thrust == 0
+  expect outlook(ship, yearly(each(0, 40))) == :short_of_fuel
+}

@@ -68,6 +68,11 @@ pub fn Ship.can_burn(self) -> Bool { @is_under_way() and @next_thrust(true) > 0 
 // The fuel that the rest of the braking won't need. It's negative once too much has been wasted.
 pub fn Ship.spare_fuel(self) -> Int { @fuel - (@speed - orbit_speed) }
 
+// Whether the tank can't pay for the rest of the braking, which a cold engine has to be lit for.
+pub fn Ship.is_short_of_fuel(self) -> Bool {
+  not @is_slow_enough() and @spare_fuel() < @cost_to_light()
+}
+
 // The ship one week later, given whether the button is held for that week.
 pub fn Ship.after_week(self, is_held: Bool) -> Ship {
   claim never panics
