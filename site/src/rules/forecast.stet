@@ -42,8 +42,9 @@ pub fn Plan.same_pace(history: [Bool]) -> Plan {
 
 // The ship as it will be when its voyage ends, if the plan is followed.
 pub fn arrival(ship: Ship, plan: Plan) -> Ship {
+  claim never panics
   claim terminates
-  claim not result.is_under_way()
+  claim not result.is_under_way() and result.speed <= ship.speed
   claim result == flown_to_the_end(ship, plan)
 
   var ahead = ship

@@ -1,6 +1,7 @@
 // What the forecasts mean for the player.
 import ./forecast { Plan, arrival }
-import ./ship { Ship }
+import ./lost_causes { is_lost, never_reaches_orbit, no_plan_reaches_orbit }
+import ./ship { Ship, after_presses }
 
 pub table Outlook | is_good: Bool | advice: Str {
   on_course       | true          | "On course. Keep this up."
@@ -18,6 +19,29 @@ pub fn outlook(ship: Ship, pace: Plan) -> Outlook {
   claim if result == :on_course { arrival(ship, pace).fate() == :orbit }
   claim if result == :coasting_in { arrival(ship, Plan.coast()).fate() == :orbit }
 
+  // The player is only told to give up when no way of working the button could reach orbit.
+  spec gives_up = result is :short_of_fuel | :too_slow | :too_late
+  claim every presses: List<Bool> {
+    if gives_up { after_presses(ship, presses).fate() != :orbit }
+  } by {
+    never_reaches_orbit(ship, presses)
+  }
+
+  // Those warnings aren't held back, and each gives a true reason.
+  claim gives_up == is_lost(ship)
+  claim (result == :short_of_fuel) == ship.is_short_of_fuel()
+  claim if result == :too_slow { arrival(ship, Plan.coast()).fate() == :dark }
+  claim if result == :too_late { arrival(ship, Plan.full_burn()).fate() == :flyby }
+
+  // The rest of the advice fits what the present pace would lead to.
+  claim if arrival(ship, pace).fate() == :orbit { result.is_good }
+  claim if result == :brake_more { arrival(ship, pace).fate() == :flyby }
+  claim if result == :ease_off { arrival(ship, pace).fate() == :dark }
+  claim if result == :wasteful { arrival(ship, pace).spare_fuel() < 0 }
+
+  // A lost voyage is never taken for one that's on course.
+  proof no_plan_reaches_orbit(ship, pace)
+  proof no_plan_reaches_orbit(ship, Plan.coast())
   coasting = arrival(ship, Plan.coast()).fate()
   if ship.is_slow_enough() and coasting == :orbit { return :coasting_in }
 

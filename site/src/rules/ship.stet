@@ -70,6 +70,9 @@ pub fn Ship.spare_fuel(self) -> Int { @fuel - (@speed - orbit_speed) }
 
 // Whether the tank can't pay for the rest of the braking, which a cold engine has to be lit for.
 pub fn Ship.is_short_of_fuel(self) -> Bool {
+  spec braking = @speed - 10_000
+  claim result == (braking > 0 and @fuel < braking + (if @thrust == 0 { 10 } else { 0 }))
+
   not @is_slow_enough() and @spare_fuel() < @cost_to_light()
 }
 
