@@ -1,4 +1,5 @@
 // What spills, at what tilt, and the record that the village keeps of it.
+import ./ship { max_thrust }
 import ./village { House }
 
 // Once something has spilled, it takes this long to put right, and can't spill again until then.
@@ -34,6 +35,8 @@ pub fn is_mopping(entries: [Entry], hazard: Hazard, week: Int) -> Bool {
 pub fn strain(house: House, tilt: Int) -> Int { (10 * tilt - house.lean).abs() }
 
 pub fn upsets_kitchen(house: House, tilt: Int) -> Bool {
+  claim result == not (-160 <= 10 * tilt - house.lean <= 160)
+
   strain(house, tilt) > 10 * Hazard.kitchen.limit
 }
 
@@ -43,7 +46,18 @@ pub fn kitchen_range(houses: [House]) -> (Int, Int) {
     every tilt in result.0..=result.1 { not upsets_kitchen(house, tilt) }
   }
 
+  // It's the whole safe range: any other tilt that the engine can give upsets one of them.
+  claim every tilt in 0..=max_thrust {
+    result.0 <= tilt <= result.1 or any house in houses { upsets_kitchen(house, tilt) }
+  }
+
+  // However the village was built, there's always a tilt that suits every kitchen.
+  claim result.0 <= 15 <= result.1
+
   leans = houses.map(house => house.lean)
   limit = Hazard.kitchen.limit
-  (max((leans.max() else 0).ceil_div(10) - limit, 0), (leans.min() else 0).floor_div(10) + limit)
+  (steepest, straightest) = (leans.max() else 0, leans.min() else (10 * max_thrust))
+  (max(steepest.ceil_div(10) - limit, 0), straightest.floor_div(10) + limit)
 }
+
+expect kitchen_range([]) == (0, 46)

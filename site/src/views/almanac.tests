@@ -1,5 +1,5 @@
 import test_tabs { BrowserTab, becomes_true, css, open_tab }
-import ../playing { start_burning, wait_weeks }
+import ../playing { shown, start_burning, wait_weeks }
 
 with test_tabs
 
@@ -29,6 +29,17 @@ test "the kitchens' limits rise as leaning houses are built" {
   // Every top house now leans, and the steepest can no longer bear a level floor.
   expect not tab.is_visible("Kitchens spill over 16°") and tab.is_visible(css("#kitchen-limit"))
   expect tab.is_visible(css("#kitchen-floor"))
+
+  // The register has the newest house first. Of the newest eight, only the seventh is built over.
+  tab.click("Houses")
+  leans = tab.texts(css("tbody td")).filter_map(cell => cell.strip_suffix("°")?.to_float())
+  tops = leans[..6] + [leans[7]]
+  safe = List
+    .filled_by(31, tilt => tilt)
+    .filter(tilt => tops.all(lean => (F64(tilt) - lean).abs() <= 16.0))
+  expect leans.size == 14
+  expect shown(tab, "#kitchen-floor") == "Kitchens spill under {safe[0]}°"
+  expect shown(tab, "#kitchen-limit") == "Kitchens spill over {safe[safe.size - 1]}°"
 }
 
 // How many of the strip's 32 degrees lie below an element's lower edge.
