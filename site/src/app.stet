@@ -1,6 +1,7 @@
 // The page's layout, and the keys that work anywhere on it.
 import widgets/dialog
 import widgets/tooltips
+import ./current
 import ./game
 import ./views/almanac { Almanac }
 import ./views/arrival { Arrival }
@@ -46,7 +47,7 @@ view Page() {
       <Picture/>
       <Notice/>
     </section>
-    if game.voyage.ship.fate() is some(fate) {
+    if current.voyage.ship.fate() is some(fate) {
       <Arrival fate={fate}/>
     } else {
       <section class="console" aria-label="The engine">

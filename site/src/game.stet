@@ -1,5 +1,5 @@
-// The game that's being played: its voyage, its clock, and whatever is holding the button down.
-import ./rules/voyage { Voyage }
+// The game that's being played: its clock, and whatever is holding the button down.
+import ./current
 
 const week_ms = 70.0
 
@@ -14,7 +14,6 @@ pub type Phase = waiting | flying | paused | ended
 // The engine burns until the last of these lets go.
 pub type Grip = key(Text) | pointer(Int)
 
-pub var voyage = new_voyage()
 pub var phase = Phase.waiting
 
 // How much of the latest week has been shown, from 0 to 1.
@@ -25,13 +24,11 @@ var grips: List<Grip> = []
 var has_fresh_press = false
 
 pub live is_held = not @grips.is_empty()
-pub live can_burn = @voyage.ship.can_burn()
+pub live can_burn = current.voyage.ship.can_burn()
 pub live is_hurrying = @phase == :flying and not @can_burn
 
 // The time on show, in weeks.
-pub live now = max(F64(@voyage.ship.week - 1) + @week_part, 0.0)
-
-fn new_voyage() -> Voyage { Voyage(Random.below(1_000_000)) }
+pub live now = max(F64(current.voyage.ship.week - 1) + @week_part, 0.0)
 
 // Pressing the button also starts the voyage, or takes it up again.
 pub fn hold(grip: Grip) {
@@ -53,7 +50,7 @@ pub fn toggle_pause() {
 
 pub fn start_over() {
   stop(:waiting)
-  @voyage = new_voyage()
+  current.begin_anew()
   @week_part = 0.0
 }
 
@@ -79,9 +76,9 @@ fn pass_time(weeks: F64) {
   @week_part += weeks
   while @week_part >= 1.0 and @phase == :flying {
     @week_part -= 1.0
-    @voyage.pass_week(@is_held or @has_fresh_press)
+    current.pass_week(@is_held or @has_fresh_press)
     @has_fresh_press = false
-    if not @voyage.ship.is_under_way() { stop(:ended) }
+    if not current.voyage.ship.is_under_way() { stop(:ended) }
   }
 }
 

@@ -1,6 +1,7 @@
 // The engine's hum, and a few notes for each thing that happens.
 import browser
 import storage
+import ./current
 import ./game
 import ./rules/ship { max_thrust }
 import ./rules/spills { Event }
@@ -14,8 +15,8 @@ var entries_heard = 0
 live choice = storage.slot("sound", false)
 pub live is_on = @choice.value
 live is_audible = @is_on and game.phase == :flying and not game.is_hurrying
-live power = if @is_audible { F64(game.voyage.ship.thrust) / F64(max_thrust) } else { 0.0 }
-live entry_count = game.voyage.entries.size
+live power = if @is_audible { F64(current.voyage.ship.thrust) / F64(max_thrust) } else { 0.0 }
+live entry_count = current.voyage.entries.size
 
 pub fn toggle() { @choice.set(not @is_on) }
 
@@ -72,7 +73,7 @@ task follow_chronicle {
   restart on @entry_count
 
   if @is_audible and @band is some(playing) {
-    for entry in game.voyage.entries[min(@entries_heard, @entry_count)..] {
+    for entry in current.voyage.entries[min(@entries_heard, @entry_count)..] {
       play_tune(playing.context, tune_for(entry.event))
     }
   }

@@ -44,7 +44,7 @@ pub type Voyage {
   }
 
 pub fn Voyage.new(seed: Int) -> Voyage {
-  claim result.ship == Ship()
+  claim result.ship == Ship() and result.entries.is_empty()
 
   couples = couples_from(seed)
   var village = Village()

@@ -1,6 +1,7 @@
 // A strip of time that slides to the left. The tilt is traced along it, and harvests and weddings
 // hang down from its top as far as the tilt that they can bear.
 import icons { Icon }
+import ../current
 import ../game
 import ../rules/calendar { Span, harvest_in, year_of }
 import ../rules/ship { max_thrust }
@@ -11,21 +12,21 @@ const weeks_behind = 26
 const weeks_ahead = 74
 const degrees_high = 32
 
-live week = game.voyage.ship.latest_week()
-live kitchens = kitchen_range(game.voyage.village.top_houses())
+live week = current.voyage.ship.latest_week()
+live kitchens = kitchen_range(current.voyage.village.top_houses())
 
-live weddings = game.voyage.couples.filter(
+live weddings = current.voyage.couples.filter(
   couple => max(@week - weeks_behind, 0) < couple.wedding.end
     and couple.wedding.start <= @week + weeks_ahead
 )
 
 // Each week's tilt is drawn at that week's middle.
 live trace = {
-  tilts = game.voyage.village.tilts
+  tilts = current.voyage.village.tilts
   first = max(tilts.size - weeks_behind - 2, 0)
   var points = "{first},0"
   for past in first..tilts.size { points.add(" {past}.5,{-tilts[past]}") }
-  "{points} {tilts.size},{-game.voyage.ship.thrust} {tilts.size},0"
+  "{points} {tilts.size},{-current.voyage.ship.thrust} {tilts.size},0"
 }
 
 fn percent_up(degrees: Int) -> F64 { 100.0 * F64(degrees) / F64(degrees_high) }
@@ -50,7 +51,7 @@ pub view Almanac() {
       <polygon points={@trace}/>
     </svg>
     <div class="now" style.left="{weeks_behind}%">
-      <b style.bottom="{percent_up(game.voyage.ship.thrust)}%"></b>
+      <b style.bottom="{percent_up(current.voyage.ship.thrust)}%"></b>
       <span>"now"</span>
     </div>
   </div>
@@ -67,7 +68,7 @@ view Limit(id: HtmlName, name: Str, degrees: Int) {
 
 view Occasion(span: Span, hazard: Hazard, name: Str) {
   live is_spoiled =
-    game.voyage.entries.any(entry => span.has(entry.week) and entry.hazard() == hazard)
+    current.voyage.entries.any(entry => span.has(entry.week) and entry.hazard() == hazard)
 
   <div
     class="occasion {hazard.name}"

@@ -1,6 +1,7 @@
 // What takes the engine's place when the voyage is over.
 import icons { Icon }
 import storage
+import ../current
 import ../game
 import ../postcard
 import ../rules/ending { headline, skyline_summary, verdict }
@@ -14,7 +15,7 @@ const no_record: Int? = none
 live best = storage.slot("fewest-spills", no_record)
 
 fn tally(hazard: Hazard) -> Text {
-  count = game.voyage.spills_of(hazard)
+  count = current.voyage.spills_of(hazard)
   match hazard {
     :cake => "{count.with_noun("cake", "cakes")} toppled"
     :apples => "{count.with_noun("harvest", "harvests")} lost"
@@ -34,14 +35,14 @@ pub view Arrival(fate: Fate) {
 
   task keep_record {
     if fate != :orbit { return }
-    spills = game.voyage.spill_count()
+    spills = current.voyage.spill_count()
     @best.change(fewest => fewest = min(fewest else spills, spills))
   }
 
   <section class="arrival {fate.name}" aria-label="The end of the voyage">
     <div role="alert">
-      <h2>{headline(game.voyage, fate)}</h2>
-      <p id="verdict">"{verdict(game.voyage, fate)} {skyline_summary(game.voyage)}"</p>
+      <h2>{headline(current.voyage, fate)}</h2>
+      <p id="verdict">"{verdict(current.voyage, fate)} {skyline_summary(current.voyage)}"</p>
       <ul>
         for hazard in Hazard.all { <li><Icon name={icon_of(hazard)}/>{tally(hazard)}</li> }
       </ul>
@@ -50,7 +51,7 @@ pub view Arrival(fate: Fate) {
       <button class="primary" disabled={not @is_ready} on.click={game.start_over()}>
         "Fly again"
       </button>
-      <button disabled={not @is_ready} on.click={postcard.download(game.voyage, fate)}>
+      <button disabled={not @is_ready} on.click={postcard.download(current.voyage, fate)}>
         "Save a postcard"
       </button>
       if @best.value is some(fewest) {

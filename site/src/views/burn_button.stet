@@ -1,10 +1,11 @@
 // The one control that matters.
 import icons { Icon }
+import ../current
 import ../game
 
 live words = if not game.can_burn {
   (
-    if game.voyage.ship.is_slow_enough() { "Braking done" } else { "Tank empty" },
+    if current.voyage.ship.is_slow_enough() { "Braking done" } else { "Tank empty" },
     "The years fly by",
   )
 } else if game.is_held {

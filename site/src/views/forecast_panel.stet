@@ -1,15 +1,16 @@
 // The arrival forecast, in words and as a chart of speed against the distance flown.
+import ../current
 import ../game
 import ../rules/calendar { year_of }
 import ../rules/forecast { Plan, course, course_flown, course_if_let_go }
 import ../rules/outlook { outlook }
 import ../rules/ship { Ship, cruise_speed, orbit_speed, speed_text, whole_distance }
 
-live pace = Plan.same_pace(game.voyage.presses)
-live verdict = outlook(game.voyage.ship, @pace)
-live at_pace = course(game.voyage.ship, @pace)
-live coasting = course_if_let_go(game.voyage.ship)
-live so_far = course_flown(game.voyage)
+live pace = Plan.same_pace(current.voyage.presses)
+live verdict = outlook(current.voyage.ship, @pace)
+live at_pace = course(current.voyage.ship, @pace)
+live coasting = course_if_let_go(current.voyage.ship)
+live so_far = course_flown(current.voyage)
 
 fn chart_x(distance: Int) -> F64 { 282.0 - 274.0 * F64(distance) / F64(whole_distance) }
 
@@ -51,7 +52,7 @@ pub view ForecastPanel() {
 }
 
 view Chart() {
-  live ship = game.voyage.ship
+  live ship = current.voyage.ship
 
   <svg viewBox="0 0 300 112" role="img" aria-label="The ship's speed along its way to the new sun">
     <line class="goal" x1="8" x2={chart_x(0)} y1={chart_y(orbit_speed)} y2={chart_y(orbit_speed)}/>

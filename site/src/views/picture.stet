@@ -1,5 +1,6 @@
 // The canvas, and the loop that paints it.
 import browser
+import ../current
 import ../game
 import ../preferences
 import ../rules/calendar { year_of }
@@ -34,7 +35,7 @@ fn animate(canvas: HTMLCanvasElement) {
 
 fn advance(seconds: F64) {
   is_calm = Window.matches_media("(prefers-reduced-motion: reduce)")
-  if game.phase != :paused { @scene.advance(game.voyage, game.now, seconds, is_calm) }
+  if game.phase != :paused { @scene.advance(current.voyage, game.now, seconds, is_calm) }
 
   share = if preferences.is_villagers_view { 1.0 } else if is_calm { 0.0 } else { usual_roll }
   @roll = ease(@roll, share * @scene.motion.tilt, 4.0 * seconds)
@@ -57,7 +58,7 @@ fn paint_frame(canvas: HTMLCanvasElement, pen: Pen) {
   pen.save()
   pen.scale(sharpness, sharpness)
   view_from.aim(pen)
-  @scene.draw(pen, game.voyage)
+  @scene.draw(pen, current.voyage)
   @pointed_house = outline_pointed_house(pen, view_from)
   pen.restore()
 }
@@ -65,16 +66,16 @@ fn paint_frame(canvas: HTMLCanvasElement, pen: Pen) {
 // This is asked in every frame, since a burn can roll a house out from under a still pointer.
 fn outline_pointed_house(pen: Pen, view_from: Camera) -> House? {
   point = view_from.point_under(try @pointer)
-  sites = sites_of(game.voyage.village.houses)
+  sites = sites_of(current.voyage.village.houses)
   index = try sites.find_where(site => site.covers(point))
   houses.draw_outline(pen, sites[index])
-  game.voyage.village.houses[index]
+  current.voyage.village.houses[index]
 }
 
 pub view Picture() {
   <canvas
     role="img"
-    aria-label="A village of {game.voyage.village.houses.size} houses under a starship's dome"
+    aria-label="A village of {current.voyage.village.houses.size} houses under a starship's dome"
     on.mount={await animate(element)}
     on.pointermove={@pointer = (event.x, event.y)}
     on.pointerup={@pointer = (event.x, event.y)}

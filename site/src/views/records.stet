@@ -3,7 +3,7 @@ import fields
 import icons { Icon }
 import extra/data_table
 import widgets/tabs
-import ../game
+import ../current
 import ../rules/calendar { year_of }
 import ../rules/chronicle { lines_of }
 import ../rules/spills { Hazard }
@@ -18,8 +18,8 @@ table Book  | title: Str {
 pub data Listing { id: Text, builder: Text, year: Int, lean: Int }
 pub Listing is fields.Fields
 
-live entries = game.voyage.entries
-live houses = game.voyage.village.houses
+live entries = current.voyage.entries
+live houses = current.voyage.village.houses
 
 pub fn icon_of(hazard: Hazard?) -> icons.Drawing {
   match hazard else return icons.house {
