@@ -13,6 +13,10 @@ import ./views/records { Records }
 import ./views/notice { Notice }
 import ./views/toolbar { Toolbar }
 
+// A voyage that's under way is never thrown away unless the player has said yes.
+claim before game.abandon() { dialog.confirm returned true }
+claim never uses current.begin_anew except [game.abandon, game.fly_again]
+
 // Whether the latest press of Space was the engine's. It can outlast the voyage.
 var is_space_taken = false
 

@@ -48,7 +48,16 @@ pub fn toggle_pause() {
   if @phase == :paused { @phase = :flying } else { pause() }
 }
 
-pub fn start_over() {
+// Gives up a voyage, which app.stet only allows once the player has agreed.
+pub fn abandon() { start_over() }
+
+pub fn fly_again() {
+  claim if old current.voyage.ship.is_under_way() { current.voyage == old current.voyage }
+
+  if not current.voyage.ship.is_under_way() { start_over() }
+}
+
+fn start_over() {
   stop(:waiting)
   current.begin_anew()
   @week_part = 0.0

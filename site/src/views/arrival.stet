@@ -48,7 +48,7 @@ pub view Arrival(fate: Fate) {
       </ul>
     </div>
     <div class="next">
-      <button class="primary" disabled={not @is_ready} on.click={game.start_over()}>
+      <button class="primary" disabled={not @is_ready} on.click={game.fly_again()}>
         "Fly again"
       </button>
       <button disabled={not @is_ready} on.click={postcard.download(current.voyage, fate)}>

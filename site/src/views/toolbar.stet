@@ -8,20 +8,16 @@ import ../preferences
 action ask_to_start_over() {
   skip if running
 
-  game.pause()
-  if game.phase == :paused {
-    detail = "This village and its chronicle will be lost."
-    if not await dialog.confirm(
-      "Abandon this voyage?",
-      detail: detail,
-      accept: "Abandon it",
-      is_destructive: true,
-    ) {
-      return
-    }
-  }
+  if game.phase == :ended { return game.fly_again() }
 
-  game.start_over()
+  game.pause()
+  is_agreed = await dialog.confirm(
+    "Abandon this voyage?",
+    detail: "This village and its chronicle will be lost.",
+    accept: "Abandon it",
+    is_destructive: true,
+  )
+  if is_agreed { game.abandon() }
 }
 
 pub view Toolbar() {

@@ -49,3 +49,13 @@ test "sound is off until it's asked for, is remembered, and plays through a spil
   start_burning(tab, 14)
   expect tab.attribute("Sound", "aria-pressed") == "true" and shown(tab, "#spills") == "1"
 }
+
+test "the voyage doesn't fly on behind the question of abandoning it" {
+  tab = open_tab("/")
+  start_burning(tab, 3)
+  tab.key_up("space")
+  tab.click("Start over")
+  tab.press(each("space", "p"))
+  wait_weeks(5)
+  expect tab.is_visible("Paused") and fuel(tab) == 33_000 - 22
+}
