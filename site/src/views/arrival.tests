@@ -1,5 +1,6 @@
 import test_tabs { becomes_true, css, open_tab }
 import ../playing { fuel, shown, start_burning, wait_weeks }
+import ./picture { color, lamplight, open_still_tab }
 
 with test_tabs
 
@@ -60,4 +61,34 @@ test "a late, hard burn reaches orbit, and its spills are tallied and remembered
   tab.click("Fly again")
   expect tab.texts(css(".gauges dd")) == ["Spring, Year 1", "0°", "40.0 km/s", "33,000", "0"]
   expect tab.count(css(".chronicle li")) == 1
+}
+
+// The braking is done by week 1,010, and the other 4,190 weeks pass at six times the speed.
+test "a ship that brakes at once is still far out when the lamp fails, and sets no record" {
+  set_time_limit(5m)
+  tab = open_still_tab()
+  tab.set_frame_rate(4)
+  start_burning(tab, 1020)
+  tab.key_up("space")
+  expect shown(tab, "#advice") == "We slowed too soon to get there."
+  expect shown(tab, "#coasting") == "The lamp goes out in Year 100"
+  wait_weeks(50)
+  expect color(tab, 285.0, -310.0) == lamplight
+
+  wait_weeks(620)
+  expect becomes_true(3s, () => tab.is_visible("Fly again"))
+  expect shown(tab, ".arrival h2") == "The lamp went out in Year 100"
+  expect shown(tab, "#verdict").starts_with("It's a long way to go by candle.")
+  expect shown(tab, "#verdict").contains(" Of 55 houses, ")
+  expect tab.texts(css(".gauges dd"))[..4] == ["Winter, Year 100", "0°", "10.0 km/s", "2,990"]
+  expect not tab.is_visible(css("#best")) and tab.stored(:local, "fewest-spills") is none
+
+  wait_weeks(60)
+  expect color(tab, 285.0, -310.0).r < 128
+
+  // There's nothing left to lose, so nobody is asked.
+  tab.click("Start over")
+  expect tab.texts(css(".gauges dd")) == ["Spring, Year 1", "0°", "40.0 km/s", "33,000", "0"]
+  wait_weeks(8)
+  expect color(tab, 285.0, -310.0) == lamplight
 }

@@ -7,10 +7,10 @@ with test_tabs
 const water = TestColor { r: 0x4a, g: 0xa8, b: 0xdc, a: 255 }
 const fuel_orange = TestColor { r: 0xff, g: 0xab, b: 0x4a, a: 255 }
 const window_light = TestColor { r: 0xff, g: 0xdf, b: 0x82, a: 255 }
-const lamplight = TestColor { r: 255, g: 247, b: 214, a: 255 }
+pub const lamplight = TestColor { r: 255, g: 247, b: 214, a: 255 }
 
 // With reduced motion the camera doesn't roll, so the scene stays where these tests look for it.
-fn open_still_tab() -> BrowserTab {
+pub fn open_still_tab() -> BrowserTab {
   tab = open_blank_tab()
   tab.set_reduced_motion(true)
   tab.visit("/")
@@ -25,7 +25,7 @@ fn pixel_of(tab: BrowserTab, x: F64, y: F64, view_height: F64 = 690.0) -> (F64, 
   (canvas.width / 2.0 + (x - 70.0) * zoom, canvas.height / 2.0 + (y + 180.0) * zoom)
 }
 
-fn color(tab: BrowserTab, x: F64, y: F64, view_height: F64 = 690.0) -> TestColor {
+pub fn color(tab: BrowserTab, x: F64, y: F64, view_height: F64 = 690.0) -> TestColor {
   (left, top) = pixel_of(tab, x, y, view_height: view_height)
   tab.color_at(css("canvas"), left, top)
 }
