@@ -1,5 +1,6 @@
 import test_tabs { becomes_true, css, open_tab }
 import ../playing { fuel, shown, start_burning, wait_weeks }
+import ../postcard { color_on, saved_postcard }
 import ./picture { color, lamplight, open_still_tab }
 
 with test_tabs
@@ -85,6 +86,7 @@ test "a ship that brakes at once is still far out when the lamp fails, and sets 
 
   wait_weeks(60)
   expect color(tab, 285.0, -310.0).r < 128
+  expect color_on(saved_postcard(tab), 285.0, -310.0).r < 128
 
   // There's nothing left to lose, so nobody is asked.
   tab.click("Start over")

@@ -6,7 +6,7 @@ with test_tabs
 
 const water = TestColor { r: 0x4a, g: 0xa8, b: 0xdc, a: 255 }
 const fuel_orange = TestColor { r: 0xff, g: 0xab, b: 0x4a, a: 255 }
-const window_light = TestColor { r: 0xff, g: 0xdf, b: 0x82, a: 255 }
+pub const window_light = TestColor { r: 0xff, g: 0xdf, b: 0x82, a: 255 }
 pub const lamplight = TestColor { r: 255, g: 247, b: 214, a: 255 }
 
 // With reduced motion the camera doesn't roll, so the scene stays where these tests look for it.

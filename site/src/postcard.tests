@@ -1,0 +1,69 @@
+import test_tabs { BrowserTab, TestColor, becomes_true, css, open_tab }
+import ./playing { shown, start_burning, wait_weeks }
+import ./png_reading { Png, read_png }
+import ./rules/village { House, couple_born }
+import ./scene/skyline { sites_of }
+import ./views/picture { lamplight, window_light }
+
+with test_tabs
+
+const paper = TestColor { r: 0xf6, g: 0xec, b: 0xd6, a: 255 }
+
+pub fn saved_postcard(tab: BrowserTab) -> Png {
+  tab.click("Save a postcard")
+  expect becomes_true(20s, () => tab.downloads().size == 1)
+  card = read_png(tab.downloads()[0].body)
+  expect card.width == 1600 and card.height == 1040
+  card
+}
+
+// The color that a postcard has at a point of the scene.
+pub fn color_on(card: Png, x: F64, y: F64) -> TestColor {
+  zoom = 1600.0 / 1270.0
+  left = (800.0 + (x - 70.0) * zoom).to_int_clamped(0, 1599)
+  card.color(left, (440.0 + (y + 180.0) * zoom).to_int_clamped(0, 1039))
+}
+
+// Where each piece of writing starts and ends, between two heights.
+fn writing(card: Png, top: Int, bottom: Int) -> List<(Int, Int)> {
+  var pieces = List<(Int, Int)>()
+  for x in 0..card.width {
+    if List.filled_by(bottom - top, y => card.color(x, top + y)).all(it => it == paper) { continue }
+    if pieces.last() is some((start, end)) and x - end < 40 {
+      pieces[pieces.size - 1] = (start, x)
+    } else {
+      pieces.push((x, x))
+    }
+  }
+
+  pieces
+}
+
+test "the postcard shows each stack at the leans in the register, above a caption that fits" {
+  set_time_limit(5m)
+  tab = open_tab("/")
+  tab.set_frame_rate(4)
+  tab.press("space")
+  wait_weeks(1300)
+  start_burning(tab, 1070)
+  expect shown(tab, ".arrival h2") == "Home at last, in Year 46"
+  card = saved_postcard(tab)
+  expect color_on(card, 285.0, -310.0) == lamplight
+
+  tab.click("Houses")
+  leans =
+    tab.texts(css("tbody td")).filter_map(cell => cell.strip_suffix("°")?.replace(".", "").to_int())
+  sites = sites_of(leans.reversed().map(lean => House { couple: couple_born(0), built: 0, lean }))
+  expect sites.size == 27
+
+  // Each of these houses tops a stack, so it has a round window in its gable.
+  for index in [18, 19, 20, 21, 24, 25, 26] {
+    (x, y) = sites[index].point(0.0, sites[index].height + 0.15 * sites[index].width)
+    expect color_on(card, x, y) == window_light
+  }
+
+  [title] = writing(card, 882, 970) else panic("the headline isn't in one piece")
+  [summary, credit] = writing(card, 970, 1040) else panic("the small print has run together")
+  expect (title.0 - 50).abs() < 6 and (summary.0 - 50).abs() < 6 and (credit.1 - 1550).abs() < 6
+  expect title.1 > 450 and summary.1 > 600
+}
