@@ -1,6 +1,6 @@
 // A picture of the finished village, to keep or to send to a friend.
 import browser
-import ./rules/ending { headline, skyline_summary }
+import ./rules/ending { headline, small_print }
 import ./rules/ship { Fate }
 import ./rules/voyage { Voyage }
 import ./scene/camera { Camera }
@@ -28,13 +28,19 @@ pub fn download(voyage: Voyage, fate: Fate) {
 }
 
 fn draw_caption(pen: Pen, voyage: Voyage, fate: Fate) {
+  // No test can read the words back from the pixels.
+  claim write(text: headline(voyage, fate)) called
+  claim write(text: small_print(voyage)) called
+
   box(pen, "#f6ecd6", 0.0, picture_height, F64(width), F64(height) - picture_height)
   pen.fill_style = "#33150a"
   pen.font = "bold 50px Georgia, serif"
-  pen.fill_text(headline(voyage, fate), 50, picture_height + 72.0)
+  write(pen, headline(voyage, fate), 50, picture_height + 72.0)
   pen.font = "italic 30px Georgia, serif"
-  spills = voyage.spill_count().with_noun("spill", "spills")
-  pen.fill_text("{skyline_summary(voyage)} We had {spills}.", 50, picture_height + 122.0)
+  write(pen, small_print(voyage), 50, picture_height + 122.0)
   pen.text_align = :right
-  pen.fill_text("The Village Under Thrust", width - 50, picture_height + 122.0)
+  write(pen, "The Village Under Thrust", width - 50, picture_height + 122.0)
 }
+
+// A claim can't name the browser's own call.
+fn write(pen: Pen, text: Str, x: Int, y: F64) { pen.fill_text(text, x, y) }

@@ -37,3 +37,8 @@ pub fn skyline_summary(voyage: Voyage) -> Text {
   if steepest.lean == 0 { return "All {houses.size} houses stand straight." }
   "Of {houses.size} houses, {steepest.couple.builder.name}'s leans most, at {degrees_text(steepest.lean)}."
 }
+
+// What a postcard says under its headline.
+pub fn small_print(voyage: Voyage) -> Text {
+  "{skyline_summary(voyage)} We had {voyage.spill_count().with_noun("spill", "spills")}."
+}

@@ -24,3 +24,10 @@ test "a voyage that slowed too soon ends with the lamp, and names its steepest h
   expect skyline_summary(voyage)
     == "Of 55 houses, {steepest.couple.builder.name}'s leans most, at {lean}°."
 }
+
+test "a postcard's small print counts the houses and the spills" {
+  expect small_print(played(1, 5200, _ => false))
+    .ends_with("houses stand straight. We had 0 spills.")
+  expect small_print(played(1, 11, _ => true)) == "All 5 houses stand straight. We had 1 spill."
+  expect small_print(played(1, 52, _ => true)) == "All 5 houses stand straight. We had 4 spills."
+}
