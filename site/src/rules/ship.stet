@@ -96,6 +96,9 @@ pub fn Ship.after_week(self, is_held: Bool) -> Ship {
     result.thrust > 0
   }
 
+  // Letting go always lets the tilt die away.
+  claim if not is_held and @is_under_way() { result.thrust <= max(@thrust - 3, 0) }
+
   claim if @is_under_way() {
     result.week == @week + 1
       and result.speed == @speed - result.thrust
