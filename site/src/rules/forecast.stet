@@ -49,6 +49,7 @@ pub fn arrival(ship: Ship, plan: Plan) -> Ship {
 
   var ahead = ship
   while ahead.is_under_way() {
+    // A week of the plan doesn't change where the plan leads.
     invariant flown_to_the_end(ahead, plan) == flown_to_the_end(ship, plan)
     decreases lamp_weeks - ahead.week
 
@@ -69,9 +70,6 @@ spec fn flown_to_the_end(ship: Ship, plan: Plan) -> Ship {
 pub proof fn forecast_comes_true(ship: Ship, plan: Plan) {
   claim arrival(ship.after_week(plan.holds_in(ship.week)), plan) == arrival(ship, plan)
   claim if not ship.is_under_way() { arrival(ship, plan) == ship }
-
-  next = ship.after_week(plan.holds_in(ship.week))
-  prove flown_to_the_end(ship, plan) == flown_to_the_end(next, plan)
 }
 
 // The ship now, at each new year, and on arrival, for drawing its course.
@@ -82,7 +80,6 @@ pub fn course(ship: Ship, plan: Plan) -> List<Ship> {
   var ahead = ship, marks: List<Ship> = [ship]
   while ahead.is_under_way() {
     invariant flown_to_the_end(ahead, plan) == flown_to_the_end(ship, plan)
-    invariant ahead.week >= ship.week and ahead == flown_until(ship, plan, ahead.week)
 
     ahead = ahead.after_week(plan.holds_in(ahead.week))
     if ahead.is_under_way() and ahead.week % weeks_per_year == 0 { marks.push(ahead) }

@@ -19,22 +19,15 @@ pub proof fn never_reaches_orbit(ship: Ship, presses: [Bool]) {
     never_reaches_orbit(ship, earlier)
     stays_lost(after_presses(ship, earlier), is_held)
   }
-
-  forecast_comes_true(after_presses(ship, presses), Plan.coast())
-  forecast_comes_true(after_presses(ship, presses), Plan.full_burn())
 }
 
 pub proof fn no_plan_reaches_orbit(ship: Ship, plan: Plan) {
   claim if is_lost(ship) { arrival(ship, plan).fate() != :orbit }
   decreases lamp_weeks - ship.week
 
-  forecast_comes_true(ship, plan)
-  if is_lost(ship) {
-    never_reaches_orbit(ship, [])
-    if ship.is_under_way() {
-      stays_lost(ship, plan.holds_in(ship.week))
-      no_plan_reaches_orbit(ship.after_week(plan.holds_in(ship.week)), plan)
-    }
+  if is_lost(ship) and ship.is_under_way() {
+    stays_lost(ship, plan.holds_in(ship.week))
+    no_plan_reaches_orbit(ship.after_week(plan.holds_in(ship.week)), plan)
   }
 }
 
@@ -68,8 +61,6 @@ proof fn stays_behind(slow: Ship, fast: Ship, plan: Plan) {
   claim if arrival(slow, plan).fate() == :flyby { arrival(fast, plan).fate() == :flyby }
   decreases lamp_weeks - slow.week
 
-  forecast_comes_true(slow, plan)
-  forecast_comes_true(fast, plan)
   if fast.is_under_way() {
     is_held = plan.holds_in(fast.week)
     stays_behind(slow.after_week(is_held), fast.after_week(is_held), plan)

@@ -41,7 +41,6 @@ pub fn outlook(ship: Ship, pace: Plan) -> Outlook {
 
   // A lost voyage is never taken for one that's on course.
   proof no_plan_reaches_orbit(ship, pace)
-  proof no_plan_reaches_orbit(ship, Plan.coast())
   coasting = arrival(ship, Plan.coast()).fate()
   if ship.is_slow_enough() and coasting == :orbit { return :coasting_in }
 

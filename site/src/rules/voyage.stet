@@ -50,7 +50,6 @@ pub fn Voyage.new(seed: Int) -> Voyage {
   var village = Village()
   for index, couple in couples {
     invariant village.tilts.is_empty() and village.houses.size == min(index, founding_couples)
-    invariant every at, house in village.houses { house.couple == couples[at] and house.built == 0 }
 
     if couple.wedding.end <= 0 { village.build_for(couple) }
   }
@@ -69,6 +68,12 @@ pub fn Voyage.pass_week(edit self, is_held: Bool) {
   claim @presses == old @presses + [is_held]
 
   week = @ship.week
+
+  // Only the first couple without a house can be the ones whose wedding ends this week.
+  prove every index, couple in @couples {
+    if couple.wedding.end == week + 1 { index == @village.houses.size }
+  }
+
   ship = @ship.after_week(is_held)
   @entries.append(@spills_in(week, ship.thrust))
   @ship = ship
@@ -100,7 +105,6 @@ pub proof fn gentle_voyage_spills_nothing(voyage: Voyage) {
   claim voyage.spill_count() == 0
 
   gentle_tilts_build_gently(voyage.village)
-  prove every entry in voyage.entries { entry.event is not :spill(_, _, _) }
 }
 
 // Mopping up last year's apples never lets a pilot get away with spoiling this year's.
@@ -168,7 +172,6 @@ fn Voyage.upset_by(self, hazard: Hazard, week: Size, tilt: Thrust) -> Text? {
     :apples | :pond => tops[(year_of(week) + Int(hazard)) % tops.size].couple.names()
     :kitchen => {
       worst = try tops.max_by(house => strain(house, tilt))
-      prove every top in tops { strain(top, tilt) <= strain(worst, tilt) }
       if upsets_kitchen(worst, tilt) { worst.couple.names() } else { none }
     }
   }
