@@ -53,6 +53,7 @@ pub fn abandon() { start_over() }
 
 pub fn fly_again() {
   claim if old current.voyage.ship.is_under_way() { current.voyage == old current.voyage }
+  claim if not old current.voyage.ship.is_under_way() { current.voyage.presses.is_empty() }
 
   if not current.voyage.ship.is_under_way() { start_over() }
 }

@@ -14,6 +14,8 @@ pub table Outlook | is_good: Bool | advice: Str {
   too_slow        | false         | "We slowed too soon to get there."
 }
 
+claim every kind: Outlook { kind.is_good == (kind is :on_course | :coasting_in) }
+
 pub fn outlook(ship: Ship, pace: Plan) -> Outlook {
   // The player is never reassured falsely.
   claim if result == :on_course { arrival(ship, pace).fate() == :orbit }

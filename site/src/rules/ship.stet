@@ -55,7 +55,11 @@ pub fn Ship.fate(self) -> Fate? {
   if @week == lamp_weeks { :dark } else { none }
 }
 
-pub fn Ship.is_under_way(self) -> Bool { @fate() is none }
+pub fn Ship.is_under_way(self) -> Bool {
+  claim result == (@distance > 0 and @week < 100 * 52)
+
+  @fate() is none
+}
 
 // The week that was flown last, which is the one that the page shows.
 pub fn Ship.latest_week(self) -> Int { max(@week - 1, 0) }
