@@ -94,3 +94,16 @@ test "a ship that brakes at once is still far out when the lamp fails, and sets 
   wait_weeks(8)
   expect color(tab, 285.0, -310.0) == lamplight
 }
+
+test "a last tap of Space doesn't start over, for a player who once thought of doing so" {
+  set_time_limit(5m)
+  tab = open_tab("/")
+  tab.set_frame_rate(4)
+  tab.press("space")
+  tab.click("Start over")
+  tab.click("Cancel")
+  tab.press("space")
+  wait_weeks(1960)
+  tab.press("space")
+  expect tab.texts(css(".arrival h2")) == ["We flew past in Year 38, at 40.0 km/s"]
+}
