@@ -107,3 +107,22 @@ test "a last tap of Space doesn't start over, for a player who once thought of d
   tab.press("space")
   expect tab.texts(css(".arrival h2")) == ["We flew past in Year 38, at 40.0 km/s"]
 }
+
+// Tab has seven stops during a voyage.
+test "wherever the focus was, working the engine just after the end changes nothing" {
+  set_time_limit(10m)
+  tab = open_tab("/")
+  tab.resize(360, 640)
+  tab.set_frame_rate(4)
+  tab.press("space")
+  for _ in 0..each(1..=7) { tab.press("tab") }
+  keys: List<Text> = if tab.is_focused(css("#burn")) { ["space", "enter"] } else { ["space"] }
+  wait_weeks(1980)
+  expect tab.is_enabled("Fly again")
+
+  ending = tab.screen()
+  for key in keys {
+    tab.press(key)
+    expect tab.screen() == ending
+  }
+}
