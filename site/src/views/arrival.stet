@@ -39,7 +39,8 @@ pub view Arrival(fate: Fate) {
     @best.change(fewest => fewest = min(fewest else spills, spills))
   }
 
-  <section class="arrival {fate.name}" aria-label="The end of the voyage">
+  // This takes the focus, or a late tap of Space would press whichever button was last used.
+  <section class="arrival {fate.name}" aria-label="The end of the voyage" tabindex="-1" autofocus>
     <div role="alert">
       <h2>{headline(current.voyage, fate)}</h2>
       <p id="verdict">"{verdict(current.voyage, fate)} {skyline_summary(current.voyage)}"</p>
