@@ -1,11 +1,12 @@
 import test_tabs { BrowserTab, TestColor, css, open_blank_tab, open_tab }
 import ../rules/voyage { played }
-import ../playing { start_burning, wait_weeks }
+import ../playing { shown, start_burning, wait_weeks }
 
 with test_tabs
 
 const water = TestColor { r: 0x4a, g: 0xa8, b: 0xdc, a: 255 }
 const fuel_orange = TestColor { r: 0xff, g: 0xab, b: 0x4a, a: 255 }
+const flame = TestColor { r: 0xff, g: 0xf6, b: 0xd8, a: 255 }
 pub const window_light = TestColor { r: 0xff, g: 0xdf, b: 0x82, a: 255 }
 pub const lamplight = TestColor { r: 255, g: 247, b: 214, a: 255 }
 
@@ -82,4 +83,19 @@ test "a house is drawn at the lean on its plaque, and keeps it when the engine s
   tab.key_up("space")
   wait_weeks(52)
   expect color(tab, x, y) == window_light
+}
+
+test "an engine that's burning as the ship flies past goes out, and the village comes level" {
+  set_time_limit(5m)
+  tab = open_still_tab()
+  tab.set_frame_rate(4)
+  tab.press("space")
+  wait_weeks(1900)
+  start_burning(tab, 40)
+  expect shown(tab, "#tilt") == "30°" and color(tab, 640.0, 60.0) == flame
+
+  wait_weeks(80)
+  tab.key_up("space")
+  expect tab.is_visible("Fly again") and shown(tab, "#tilt") == "0°"
+  expect color(tab, 640.0, 60.0) != flame and color(tab, 285.0, -310.0) == lamplight
 }
