@@ -15,7 +15,7 @@ var entries_heard = 0
 live choice = storage.slot("sound", false)
 pub live is_on = @choice.value
 live is_audible = @is_on and game.phase == :flying and not game.is_hurrying
-live power = if @is_audible { F64(current.voyage.ship.thrust) / F64(max_thrust) } else { 0.0 }
+live power = if @is_audible { F64(current.voyage.ship.tilt()) / F64(max_thrust) } else { 0.0 }
 live entry_count = current.voyage.entries.size
 
 pub fn toggle() { @choice.set(not @is_on) }

@@ -26,7 +26,8 @@ pub type Ship {
   pub readonly distance: Int,
   pub readonly speed: Int,
   pub readonly fuel: Int,
-  pub readonly thrust: Thrust,
+  // This is the latest week's, even after the end. The page has to ask for `tilt`.
+  internal readonly thrust: Thrust,
 }
   claim 0 <= @week <= lamp_weeks and 0 <= @distance <= whole_distance
   // The ship never stops or turns back, and the tank is never overdrawn.
@@ -63,6 +64,15 @@ pub fn Ship.is_under_way(self) -> Bool {
 
 // The week that was flown last, which is the one that the page shows.
 pub fn Ship.latest_week(self) -> Int { max(@week - 1, 0) }
+
+// How far the village leans now, in degrees, which is also how hard the engine is firing.
+pub fn Ship.tilt(self) -> Thrust {
+  // No engine burns on after the voyage, with nobody at the button and no fuel spent.
+  claim if @fate() is not none { result == 0 }
+  claim if @fate() is none { result == @thrust }
+
+  @thrust
+}
 
 pub fn Ship.is_slow_enough(self) -> Bool { @speed == orbit_speed }
 

@@ -31,7 +31,7 @@ pub const longest_step = 0.05
 pub fn Motion.follow(edit self, ship: Ship, week: F64, seconds: F64, is_calm: Bool) {
   @seconds += seconds
   @week = week
-  @tilt = ease(@tilt, F64(ship.thrust), 14.0 * seconds)
+  @tilt = ease(@tilt, F64(ship.tilt()), 14.0 * seconds)
   @sway_speed += (60.0 * (@tilt - @sway) - 4.5 * @sway_speed) * seconds
   @sway += @sway_speed * seconds
   @progress = 1.0 - F64(ship.distance) / F64(whole_distance)

@@ -26,7 +26,7 @@ live trace = {
   first = max(tilts.size - weeks_behind - 2, 0)
   var points = "{first},0"
   for past in first..tilts.size { points.add(" {past}.5,{-tilts[past]}") }
-  "{points} {tilts.size},{-current.voyage.ship.thrust} {tilts.size},0"
+  "{points} {tilts.size},{-current.voyage.ship.tilt()} {tilts.size},0"
 }
 
 fn percent_up(degrees: Int) -> F64 { 100.0 * F64(degrees) / F64(degrees_high) }
@@ -51,7 +51,7 @@ pub view Almanac() {
       <polygon points={@trace}/>
     </svg>
     <div class="now" style.left="{weeks_behind}%">
-      <b style.bottom="{percent_up(current.voyage.ship.thrust)}%"></b>
+      <b style.bottom="{percent_up(current.voyage.ship.tilt())}%"></b>
       <span>"now"</span>
     </div>
   </div>

@@ -8,7 +8,7 @@ pub view Gauges() {
 
   <dl class="gauges">
     <div class="date"><dt>"Date"</dt><dd id="date">{date_of(@ship.latest_week())}</dd></div>
-    <div><dt>"Tilt"</dt><dd id="tilt">"{@ship.thrust}°"</dd></div>
+    <div><dt>"Tilt"</dt><dd id="tilt">"{@ship.tilt()}°"</dd></div>
     <div><dt>"Speed"</dt><dd id="speed">{speed_text(@ship.speed)}</dd></div>
     <div><dt>"Fuel"</dt><dd id="fuel">{@ship.fuel.with_commas()}</dd></div>
     <div><dt>"Spills"</dt><dd id="spills">"{current.voyage.spill_count()}"</dd></div>
