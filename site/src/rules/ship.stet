@@ -71,7 +71,7 @@ pub fn Ship.tilt(self) -> Thrust {
   claim if @fate() is not none { result == 0 }
   claim if @fate() is none { result == @thrust }
 
-  @thrust
+  if @is_under_way() { @thrust } else { 0 }
 }
 
 pub fn Ship.is_slow_enough(self) -> Bool { @speed == orbit_speed }
