@@ -41,6 +41,15 @@ pub fn outlook(ship: Ship, pace: Plan) -> Outlook {
   claim if result == :ease_off { arrival(ship, pace).fate() == :dark }
   claim if result == :wasteful { arrival(ship, pace).spare_fuel() < 0 }
 
+  // A player who is told to rest the engine can do so for any time, and still afford to stop.
+  claim every presses: List<Bool> {
+    if result == :ease_off and not presses.has(true) {
+      not after_presses(ship, presses).is_short_of_fuel()
+    }
+  } by {
+    resting_wastes_nothing(ship, presses)
+  }
+
   // A lost voyage is never taken for one that's on course.
   proof no_plan_reaches_orbit(ship, pace)
   coasting = arrival(ship, Plan.coast()).fate()
@@ -53,4 +62,12 @@ pub fn outlook(ship: Ship, pace: Plan) -> Outlook {
   if arrival(ship, Plan.full_burn()).fate() == :flyby { return :too_late }
   if end.spare_fuel() < 0 { return :wasteful }
   if end.fate() == :flyby { :brake_more } else { :ease_off }
+}
+
+proof fn resting_wastes_nothing(ship: Ship, presses: [Bool]) {
+  claim if not presses.has(true) {
+    after_presses(ship, presses).spare_fuel() == ship.spare_fuel()
+  }
+
+  if presses.size > 0 { resting_wastes_nothing(ship, presses[..presses.size - 1]) }
 }
