@@ -1,13 +1,14 @@
 // What the forecasts mean for the player.
 import ./forecast { Plan, arrival }
 import ./lost_causes { is_lost, never_reaches_orbit, no_plan_reaches_orbit }
-import ./ship { Ship, after_presses }
+import ./ship { Ship, after_presses, lighting_cost }
 
 pub table Outlook | is_good: Bool | advice: Str {
   on_course       | true          | "On course. Keep this up."
   coasting_in     | true          | "Slow enough. Now we coast."
   brake_more      | false         | "Too fast. Burn more."
   ease_off        | false         | "Slowing too soon. Rest the engine."
+  keep_lit        | false         | "Ease off, but keep the engine lit."
   wasteful        | false         | "Wasting fuel. Make longer burns."
   short_of_fuel   | false         | "Too little fuel is left to stop."
   too_late        | false         | "Too late, even at a full burn."
@@ -38,7 +39,8 @@ pub fn outlook(ship: Ship, pace: Plan) -> Outlook {
   // The rest of the advice fits what the present pace would lead to.
   claim if arrival(ship, pace).fate() == :orbit { result.is_good }
   claim if result == :brake_more { arrival(ship, pace).fate() == :flyby }
-  claim if result == :ease_off { arrival(ship, pace).fate() == :dark }
+  claim if result is :ease_off | :keep_lit { arrival(ship, pace).fate() == :dark }
+  claim if result == :keep_lit { ship.thrust > 0 and ship.spare_fuel() < 10 }
   claim if result == :wasteful { arrival(ship, pace).spare_fuel() < 0 }
 
   // A player who is told to rest the engine can do so for any time, and still afford to stop.
@@ -61,7 +63,8 @@ pub fn outlook(ship: Ship, pace: Plan) -> Outlook {
   if coasting == :dark { return :too_slow }
   if arrival(ship, Plan.full_burn()).fate() == :flyby { return :too_late }
   if end.spare_fuel() < 0 { return :wasteful }
-  if end.fate() == :flyby { :brake_more } else { :ease_off }
+  if end.fate() == :flyby { return :brake_more }
+  if ship.spare_fuel() < lighting_cost { :keep_lit } else { :ease_off }
 }
 
 proof fn resting_wastes_nothing(ship: Ship, presses: [Bool]) {
