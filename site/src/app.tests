@@ -83,6 +83,12 @@ test "the page fits a phone, with the button on its first screen" {
   expect not tab.overflows_horizontally(css("html")) and button.y + button.height <= 640.0
 }
 
+test "a phone on its side shows the instructions from their first line" {
+  tab = open_tab("/")
+  tab.resize(844, 390)
+  expect tab.bounding_box(css(".welcome h2")).y >= tab.bounding_box(css(".stage")).y
+}
+
 test "random clicks and keys break nothing" {
   set_time_limit(3m)
   tab = open_tab("/")
