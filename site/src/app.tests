@@ -1,4 +1,4 @@
-import test_tabs { css, open_blank_tab, open_tab, wait }
+import test_tabs { BrowserTab, css, open_blank_tab, open_tab, wait }
 import ./playing { fuel, is_burning, shown, start_burning, wait_weeks }
 
 with test_tabs
@@ -87,6 +87,24 @@ test "a phone on its side shows the instructions from their first line" {
   tab = open_tab("/")
   tab.resize(844, 390)
   expect tab.bounding_box(css(".welcome h2")).y >= tab.bounding_box(css(".stage")).y
+}
+
+fn is_inside(tab: BrowserTab, inner: Str, outer: Str) -> Bool {
+  (part, whole) = (tab.bounding_box(css(inner)), tab.bounding_box(css(outer)))
+  whole.x <= part.x <= whole.x + whole.width - part.width
+    and whole.y <= part.y <= whole.y + whole.height - part.height
+}
+
+test "no words are cut off, on a screen of any shape" {
+  set_time_limit(3m)
+  tab = open_tab("/")
+  tab.set_frame_rate(4)
+  for width in [320, 360, 480, 568, 720, 844, 900, 1100, 1920] {
+    for height in [320, 390, 480, 640, 1080] {
+      tab.resize(width, height)
+      expect is_inside(tab, ".welcome", ".stage") and not tab.overflows_horizontally(css("html"))
+    }
+  }
 }
 
 test "random clicks and keys break nothing" {
