@@ -74,7 +74,7 @@ aside > section { border: 1px solid var(--rule); border-radius: var(--panel-radi
 .records :is(table, thead, tr, th, td) { --row-background: var(--panel); background: var(--panel) }
 
 @media (max-width: 68rem) {
-  main > header { grid-template: "title tools" "gauges gauges" / 1fr auto }
+  main > header { grid-template: "title tools" "gauges gauges" / 1fr auto; column-gap: 0 }
 }
 
 @media (max-width: 56rem) {

@@ -2,9 +2,9 @@
 .gauges {
   grid-area: gauges;
   display: grid;
-  grid-template-columns: 1fr 2.8em 5.6em 4.2em 3.4em;
+  grid-template-columns: 1fr 2.8em 5.6em 4.2em 3.9em;
   margin: 0;
-  font: clamp(0.85rem, 3.7vw, 1.3rem) / 1.2 var(--font-heading);
+  font: clamp(0.75rem, 3.7vw, 1.3rem) / 1.2 var(--font-heading);
   font-variant-numeric: lining-nums tabular-nums;
 }
 

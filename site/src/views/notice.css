@@ -17,7 +17,8 @@ p { margin: 0.4em 0 0 }
 
 .paused { left: 50%; width: max-content; translate: -50%; text-align: center }
 
-@media (max-width: 44rem) {
+/* On a small stage the words stop shrinking with the dome, so they need its whole width. */
+@container (max-width: 43rem) or (max-height: 23rem) {
   .welcome { inset: 0.4rem 0.4rem auto; width: auto; padding: 0.6em 0.8em }
   .welcome h2 { font-size: 1.3em }
 }
