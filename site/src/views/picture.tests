@@ -6,6 +6,7 @@ with test_tabs
 
 const water = TestColor { r: 0x4a, g: 0xa8, b: 0xdc, a: 255 }
 const fuel_orange = TestColor { r: 0xff, g: 0xab, b: 0x4a, a: 255 }
+const apple = TestColor { r: 0xe0, g: 0x3b, b: 0x30, a: 255 }
 const flame = TestColor { r: 0xff, g: 0xf6, b: 0xd8, a: 255 }
 pub const window_light = TestColor { r: 0xff, g: 0xdf, b: 0x82, a: 255 }
 pub const lamplight = TestColor { r: 255, g: 247, b: 214, a: 255 }
@@ -98,4 +99,11 @@ test "an engine that's burning as the ship flies past goes out, and the village 
   tab.key_up("space")
   expect tab.is_visible("Fly again") and shown(tab, "#tilt") == "0°"
   expect color(tab, 640.0, 60.0) != flame and color(tab, 285.0, -310.0) == lamplight
+}
+
+test "with reduced motion, there are still apples to pick" {
+  tab = open_still_tab()
+  tab.press("space")
+  wait_weeks(33)
+  expect color(tab, -454.0, -95.0) == apple
 }
