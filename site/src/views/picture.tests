@@ -1,4 +1,4 @@
-import test_tabs { BrowserTab, TestColor, css, open_blank_tab, open_tab }
+import test_tabs { BrowserTab, TestColor, becomes_true, css, open_blank_tab, open_tab }
 import ../rules/voyage { played }
 import ../playing { shown, start_burning, wait_weeks }
 
@@ -6,6 +6,7 @@ with test_tabs
 
 const water = TestColor { r: 0x4a, g: 0xa8, b: 0xdc, a: 255 }
 const fuel_orange = TestColor { r: 0xff, g: 0xab, b: 0x4a, a: 255 }
+const tablecloth = TestColor { r: 0xd9, g: 0x6a, b: 0x94, a: 255 }
 const apple = TestColor { r: 0xe0, g: 0x3b, b: 0x30, a: 255 }
 const flame = TestColor { r: 0xff, g: 0xf6, b: 0xd8, a: 255 }
 pub const window_light = TestColor { r: 0xff, g: 0xdf, b: 0x82, a: 255 }
@@ -106,4 +107,19 @@ test "with reduced motion, there are still apples to pick" {
   tab.press("space")
   wait_weeks(33)
   expect color(tab, -454.0, -95.0) == apple
+}
+
+test "the village shows its harvests and weddings, whatever the player's settings" {
+  set_time_limit(3m)
+  tab = if each(true, false) { open_tab("/") } else { open_still_tab() }
+  tab.set_frame_rate(10)
+  if each(false, true) { tab.click("Villagers' view") }
+  tab.press("space")
+  wait_weeks(33)
+  expect color(tab, -454.0, -95.0) == apple and color(tab, 272.0, -8.0) != tablecloth
+
+  // The first wedding is in Year 2, which starts in week 52.
+  wait_weeks(14)
+  expect color(tab, -454.0, -95.0) != apple
+  expect becomes_true(4s, () => color(tab, 272.0, -8.0) == tablecloth)
 }
