@@ -21,7 +21,9 @@ pub fn draw(pen: Pen, voyage: Voyage, motion: Motion) {
 
   // This runs from 0 to 1 over the harvest. The apples swell before it, and are carried off after.
   picked = (motion.week - F64(harvest.start)) / F64(harvest.end - harvest.start)
-  has_crop = not is_lost and -2.0 < picked < 1.5 and motion.steadiness < 0.5
+
+  // Once the engine has nothing to do the years race by, and the crop would only flicker.
+  has_crop = not is_lost and -2.0 < picked < 1.5 and voyage.ship.can_burn()
   for index, (x, height) in trees {
     upright(pen, x, 0.0, -0.35 * motion.sway, () => {
       draw_tree(pen, height, motion)
