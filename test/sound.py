@@ -28,18 +28,50 @@ localStorage.setItem('sound', 'true');
 """
 
 
-def finger(tab, is_down):
+def on_button(tab):
     button = tab.evaluate("document.querySelector('#burn').getBoundingClientRect().toJSON()")
-    points = [{"x": button["x"] + 30, "y": button["y"] + 30}] if is_down else []
-    kind = "touchStart" if is_down else "touchEnd"
+    return {"x": button["x"] + 30, "y": button["y"] + 30}
+
+
+def finger(tab, is_down):
+    kind, points = ("touchStart", [on_button(tab)]) if is_down else ("touchEnd", [])
     tab.call("Input.dispatchTouchEvent", type=kind, touchPoints=points)
 
 
+def mouse(tab, is_down):
+    kind = "mousePressed" if is_down else "mouseReleased"
+    tab.call("Input.dispatchMouseEvent", type=kind, button="left", clickCount=1, **on_button(tab))
+
+
+def space(tab, is_down):
+    tab.call("Input.dispatchKeyEvent", type="keyDown" if is_down else "keyUp", key=" ")
+
+
+def click(tab, name):
+    tab.evaluate(f"document.querySelector('[aria-label={name}]').click()")
+
+
+def expect_hum(tab, when):
+    tab.wait_until("loudness() > 0.01", f"The engine is silent {when}.", seconds=10)
+
+
+def expect_silence(tab, when):
+    tab.wait_until("loudness() < 0.001", f"The engine still hums {when}.", seconds=10)
+
+
 serve_site()
-with open_page(LISTEN) as tab:
-    # A browser allows no sound until the first finger has lifted, so it's the second burn that hums.
-    finger(tab, True)
-    tab.wait_until("document.querySelector('#tilt').textContent != '0°'", "The engine didn't fire.")
-    finger(tab, False)
-    finger(tab, True)
-    tab.wait_until("loudness() > 0.01", "The engine is silent under a finger.", seconds=10)
+for press in [space, mouse, finger]:
+    with open_page(LISTEN) as tab:
+        # A browser allows no sound until the first finger has lifted, so this listens after that.
+        press(tab, True)
+        tab.wait_until("document.querySelector('#tilt').textContent != '0°'", "It didn't fire.")
+        press(tab, False)
+        press(tab, True)
+        expect_hum(tab, f"under {press.__name__}")
+
+        click(tab, "Sound")
+        expect_silence(tab, "with the sound off")
+        click(tab, "Sound")
+        expect_hum(tab, "with the sound on again")
+        click(tab, "Pause")
+        expect_silence(tab, "while paused")
