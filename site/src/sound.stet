@@ -67,6 +67,12 @@ task follow_engine {
   now = playing.context.current_time
   playing.hum.frequency.set_target_at_time(40.0 + 36.0 * @power, now, 0.06)
   playing.hum_volume.gain.set_target_at_time(0.14 * @power.sqrt(), now, 0.06)
+
+  // A first touch only counts as a press once the finger lifts, so the band may have started
+  // asleep.
+  if @is_audible and playing.context.state != :running {
+    await playing.context.resume() catch BrowserError(_) { return }
+  }
 }
 
 task follow_chronicle {
