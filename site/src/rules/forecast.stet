@@ -40,6 +40,15 @@ pub fn Plan.same_pace(history: [Bool]) -> Plan {
   Plan { start, presses: history[start..] }
 }
 
+// The page works out the pace afresh each week. Once there are four years to go by, a player who
+// keeps to it is given the same one again.
+pub proof fn kept_pace_stays(history: [Bool], week: Size) {
+  require history.size > 4 * 52
+  require history.last() == Plan.same_pace(history[..history.size - 1]).holds_in(history.size - 1)
+  claim Plan.same_pace(history).holds_in(week)
+    == Plan.same_pace(history[..history.size - 1]).holds_in(week)
+}
+
 // The ship as it will be when its voyage ends, if the plan is followed.
 pub fn arrival(ship: Ship, plan: Plan) -> Ship {
   claim never panics

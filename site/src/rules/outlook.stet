@@ -20,7 +20,9 @@ claim every kind: Outlook { kind.is_good == (kind is :on_course | :coasting_in) 
 pub fn outlook(ship: Ship, pace: Plan) -> Outlook {
   // The player is never reassured falsely.
   claim if result == :on_course { arrival(ship, pace).fate() == :orbit }
-  claim if result == :coasting_in { arrival(ship, Plan.coast()).fate() == :orbit }
+  claim if result == :coasting_in {
+    ship.speed == 10_000 and arrival(ship, Plan.coast()).fate() == :orbit
+  }
 
   // The player is only told to give up when no way of working the button could reach orbit.
   spec gives_up = result is :short_of_fuel | :too_slow | :too_late

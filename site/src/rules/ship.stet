@@ -77,7 +77,14 @@ pub fn Ship.tilt(self) -> Thrust {
 pub fn Ship.is_slow_enough(self) -> Bool { @speed == orbit_speed }
 
 // Whether holding the button would do anything.
-pub fn Ship.can_burn(self) -> Bool { @is_under_way() and @next_thrust(true) > 0 }
+pub fn Ship.can_burn(self) -> Bool {
+  // The years race by once this is false, so it mustn't be while there's braking that could be
+  // done.
+  claim result
+    == (@is_under_way() and @speed > 10_000 and @fuel > (if @thrust == 0 { 10 } else { 0 }))
+
+  @is_under_way() and @next_thrust(true) > 0
+}
 
 // The fuel that the rest of the braking won't need. It's negative once too much has been wasted.
 pub fn Ship.spare_fuel(self) -> Int { @fuel - (@speed - orbit_speed) }

@@ -36,6 +36,28 @@ pub spec fn is_too_steep(
   }
 }
 
+// Whether these are the couple whose cake or kitchen it was. The orchard and the pond are anyone's.
+pub spec fn is_victim(
+  names: Str,
+  hazard: Hazard,
+  week: Int,
+  tilt: Int,
+  couples: [Couple],
+  houses: [House],
+) -> Bool {
+  match hazard {
+    :cake => any couple in couples {
+      couple.names() == names and couple.wedding.start <= week < couple.wedding.end
+    }
+    :kitchen => any index, house in houses {
+      house.couple.names() == names
+        and was_on_top(houses, index, week)
+        and not (-160 <= 10 * tilt - house.lean <= 160)
+    }
+    :apples | :pond => any house in houses { house.couple.names() == names }
+  }
+}
+
 // Whether `week` was the last of a harvest that was never tilted by over 6°.
 pub spec fn is_harvest_saved(week: Int, tilts: [Thrust]) -> Bool {
   0 <= week < tilts.size

@@ -3,8 +3,8 @@ import ./calendar { harvest_in, year_of }
 import ./people { Couple, couples_from, founding_couples, is_well_planned }
 import ./ship { Ship, Thrust, after_presses }
 import ./spill_rules {
-  are_spaced, are_true, is_harvest_saved, is_spill_of, is_too_steep, miss_none, spilled_lately,
-  was_on_top,
+  are_spaced, are_true, is_harvest_saved, is_spill_of, is_too_steep, is_victim, miss_none,
+  spilled_lately, was_on_top,
 }
 import ./spills { Entry, Hazard, is_mopping, strain, upsets_kitchen }
 import ./village { Village, gentle_tilts_build_gently }
@@ -132,7 +132,8 @@ fn Voyage.spills_in(self, week: Size, tilt: Thrust) -> List<Entry> {
   proved require week == @ship.week
   claim every entry in result {
     entry.week == week
-      and entry.event is :spill(hazard, steepness, _)
+      and entry.event is :spill(hazard, steepness, names)
+      and is_victim(names, hazard, week, tilt, @couples, @village.houses)
       and steepness == tilt
       and is_too_steep(hazard, week, tilt, @couples, @village.houses)
       and not spilled_lately(@entries, hazard, week)
@@ -157,6 +158,9 @@ fn Voyage.spills_in(self, week: Size, tilt: Thrust) -> List<Entry> {
 fn Voyage.upset_by(self, hazard: Hazard, week: Size, tilt: Thrust) -> Text? {
   proved require week == @ship.week
   claim (result is not none) == is_too_steep(hazard, week, tilt, @couples, @village.houses)
+  claim if result is some(names) {
+    is_victim(names, hazard, week, tilt, @couples, @village.houses)
+  }
 
   if hazard != :kitchen and tilt <= hazard.limit { return none }
 
