@@ -1,4 +1,4 @@
-import test_tabs { BrowserTab, css, open_blank_tab, open_tab, wait }
+import test_tabs { BrowserTab, css, open_blank_tab, open_tab, role, wait }
 import ./playing { fuel, is_burning, shown, start_burning, wait_weeks }
 
 with test_tabs
@@ -105,6 +105,50 @@ test "no words are cut off, on a screen of any shape" {
       expect is_inside(tab, ".welcome", ".stage") and not tab.overflows_horizontally(css("html"))
     }
   }
+}
+
+type Move = hold | click | pause | leave | think_again | toggle_sound | toggle_view
+
+fn make_move(tab: BrowserTab, move: Move) {
+  match move {
+    :hold => {
+      start_burning(tab, 4)
+      tab.key_up("space")
+    }
+    :click => tab.click(css("#burn"))
+    :pause => tab.press("p")
+    :leave => {
+      tab.hide()
+      tab.show()
+    }
+    :think_again => {
+      tab.click(role(:button, "Start over"))
+      tab.click("Cancel")
+    }
+    :toggle_sound => tab.click(role(:button, "Sound"))
+    :toggle_view => tab.click(role(:button, "Villagers' view"))
+  }
+}
+
+// No claim covers a task inside current.stet, which could put back an earlier voyage.
+test "no move gives back fuel, whichever came before it" {
+  set_time_limit(5m)
+  tab = open_tab("/")
+  tab.set_frame_rate(10)
+  tab.press("space")
+  var least = 33_000
+  for first in Move.all {
+    for second in Move.all {
+      for move in [first, second] {
+        make_move(tab, move)
+        wait_weeks(3)
+        expect fuel(tab) <= least
+        least = fuel(tab)
+      }
+    }
+  }
+
+  expect least < 32_500
 }
 
 test "random clicks and keys break nothing" {
