@@ -59,9 +59,9 @@ def expect_silence(tab, when):
     tab.wait_until("loudness() < 0.001", f"The engine still hums {when}.", seconds=10)
 
 
-serve_site()
+address = serve_site()
 for press in [space, mouse, finger]:
-    with open_page(LISTEN) as tab:
+    with open_page(address, LISTEN) as tab:
         # A browser allows no sound until the first finger has lifted, so this listens after that.
         press(tab, True)
         tab.wait_until("document.querySelector('#tilt').textContent != '0°'", "It didn't fire.")

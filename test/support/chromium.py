@@ -9,9 +9,11 @@ class QuietHandler(http.server.SimpleHTTPRequestHandler):
 
 
 def serve_site():
+    """Serves the built site until the script ends, and returns its address."""
     handler = functools.partial(QuietHandler, directory=os.environ["SITE"])
-    server = http.server.ThreadingHTTPServer(("127.0.0.1", int(os.environ["PORT"])), handler)
+    server = http.server.ThreadingHTTPServer(("127.0.0.1", 0), handler)
     threading.Thread(target=server.serve_forever, daemon=True).start()
+    return "http://%s:%d/" % server.server_address
 
 
 class Tab:
@@ -46,7 +48,7 @@ class Tab:
 
 
 @contextlib.contextmanager
-def open_page(first_script):
+def open_page(address, first_script):
     """A new browser on the page, which has had no press yet. `first_script` runs before it."""
     names = [os.environ.get("CHROME_PATH"), os.environ.get("CHROME")]
     names += ["chrome-headless-shell", "chromium", "chromium-browser", "google-chrome"]
@@ -75,7 +77,7 @@ def open_page(first_script):
             tab = Tab(commands, replies)
             tab.call("Page.enable")
             tab.call("Page.addScriptToEvaluateOnNewDocument", source=first_script)
-            tab.call("Page.navigate", url=os.environ["URL"])
+            tab.call("Page.navigate", url=address)
             tab.wait_until("!!document.querySelector('#burn')", "The page didn't load.")
             yield tab
         finally:
