@@ -107,6 +107,36 @@ test "no words are cut off, on a screen of any shape" {
   }
 }
 
+// What a pilot has to see all at once.
+const instruments: List<Text> = [".gauges", "canvas", "#burn", ".almanac", "#advice"]
+
+fn expect_instruments_in_view(tab: BrowserTab, width: Int, height: Int) {
+  boxes = instruments.map(selector => tab.bounding_box(css(selector)))
+  for index, box in boxes {
+    expect 0.0 <= box.x <= F64(width) - box.width and 0.0 <= box.y <= F64(height) - box.height
+    expect not boxes[..index].any(other => other.overlaps(box))
+  }
+
+  // None of them gets there by being squashed or cut off.
+  expect tab.bounding_box(css("canvas")).height >= 0.4 * F64(height)
+  expect is_inside(tab, "#advice", ".forecast") and is_inside(tab, "#burn small", "#burn")
+  expect not tab.overflows_horizontally(css(".gauges, .gauges > div, #burn, html"))
+}
+
+test "a phone on its side shows all that a pilot needs, at the start and in Year 13" {
+  set_time_limit(3m)
+  (width, height) = each((844, 390), (667, 375))
+  tab = open_tab("/")
+  tab.set_frame_rate(4)
+  tab.resize(width, height)
+  expect_instruments_in_view(tab, width, height)
+  expect is_inside(tab, ".welcome", ".stage")
+
+  start_burning(tab, 12 * 52 + 20)
+  expect shown(tab, "#date") == "Summer, Year 13"
+  expect_instruments_in_view(tab, width, height)
+}
+
 type Move = hold | click | pause | leave | think_again | toggle_sound | toggle_view
 
 fn make_move(tab: BrowserTab, move: Move) {
