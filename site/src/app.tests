@@ -137,6 +137,24 @@ test "a phone on its side shows all that a pilot needs, at the start and in Year
   expect_instruments_in_view(tab, width, height)
 }
 
+// The heights run from a small phone with its browser's bars showing to a low desktop window.
+test "every low, wide screen shows all that a pilot needs" {
+  set_time_limit(3m)
+  tab = open_tab("/")
+  tab.set_frame_rate(4)
+
+  // A burn brings up the longest advice.
+  weeks = each(0, 20)
+  if weeks > 0 { start_burning(tab, weeks) }
+  for width in [568, 640, 667, 740, 844, 896, 932, 1100, 1400] {
+    for height in [300, 320, 360, 390, 440, 560] {
+      tab.resize(width, height)
+      expect_instruments_in_view(tab, width, height)
+      expect weeks > 0 or is_inside(tab, ".welcome", ".stage")
+    }
+  }
+}
+
 type Move = hold | click | pause | leave | think_again | toggle_sound | toggle_view
 
 fn make_move(tab: BrowserTab, move: Move) {
