@@ -14,6 +14,7 @@
   --good: #8fdca0;
   --bad: #ff8f80;
   --panel-radius: 14px;
+  --console-height: 9.25rem;
 }
 
 /* Stet's own parts take their surfaces from these. */
@@ -89,4 +90,31 @@ aside > section { border: 1px solid var(--rule); border-radius: var(--panel-radi
 
 @media (max-width: 34rem) {
   .console { display: flex; flex-direction: column-reverse }
+}
+
+/* A phone on its side. The first three rows fill the screen, and the records lie below it. */
+@media (min-width: 35rem) and (max-height: 36rem) {
+  main {
+    --console-height: clamp(7rem, 30dvh, 9.25rem);
+    grid-template:
+      "header header" 2.25rem
+      "stage forecast" max(8rem, 100dvh - var(--console-height) - 3.7rem)
+      "console console" auto
+      "records records" 80dvh
+      / minmax(0, 1fr) clamp(11rem, 31vw, 24rem);
+    gap: 0.4rem;
+    height: auto;
+    min-height: 0;
+    padding: 0.25rem 0.5rem 1rem;
+  }
+
+  main > header { grid-template: "title gauges tools" / auto minmax(0, 30rem) auto; gap: 0 2vw }
+  h1 { font-size: clamp(0.85rem, 2.3vw, 1.7rem); line-height: 1.1 }
+  .stage { height: auto }
+  .console { gap: 0.4rem }
+  aside { display: contents }
+}
+
+@media (min-width: 35rem) and (max-width: 42rem) and (max-height: 36rem) {
+  h1 span { display: block }
 }

@@ -1,6 +1,6 @@
 .almanac {
   position: relative;
-  height: 9.25rem;
+  height: var(--console-height);
   overflow: hidden;
   border: 1px solid var(--rule);
   border-radius: var(--panel-radius);

@@ -20,3 +20,11 @@ dt { margin-top: 0.35rem; font-size: 0.75rem }
 dt::after { content: ""; display: inline-block; width: 1.6rem; margin: 0 0.5rem 0.2em; border-top: 2px dashed }
 dt.coast::after { border-top-style: dotted }
 dd { margin: 0 }
+
+/* On a phone on its side the words come first, and the chart may have to be scrolled to. */
+@media (min-width: 35rem) and (max-height: 36rem) {
+  .forecast { grid-area: forecast; display: grid; align-content: start; padding: 0.5rem 0.7rem; overflow-y: auto; scrollbar-width: thin }
+  #advice { margin-bottom: 0; font-size: 1rem }
+  dl { font-size: 0.8rem }
+  svg { order: 1; margin-top: 0.4rem }
+}

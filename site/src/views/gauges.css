@@ -11,3 +11,7 @@
 .gauges > div:not(.date) { text-align: right }
 dt { color: var(--dim); font: 0.68rem var(--font-sans); letter-spacing: 0.06em; text-transform: uppercase }
 dd { margin: 0; white-space: nowrap }
+
+@media (min-width: 35rem) and (max-height: 36rem) {
+  .gauges { font-size: clamp(0.75rem, 2.15vw, 1.1rem) }
+}

@@ -11,3 +11,7 @@ p { margin: 0; font: 1rem / 1.25 var(--font-heading) }
 @media (max-width: 56rem) {
   .records { height: 22rem }
 }
+
+@media (min-width: 35rem) and (max-height: 36rem) {
+  .records { grid-area: records; height: auto }
+}
