@@ -64,3 +64,35 @@ test "a cake falls while its wedding is on the line marked now" {
   wedding = tab.bounding_box(css(".cake.spoiled"))
   expect wedding.x <= tab.bounding_box(css(".now")).x <= wedding.x + wedding.width
 }
+
+fn expect_labels_cover_nothing(tab: BrowserTab) {
+  now = tab.bounding_box(css(".now")).x
+  dot = tab.bounding_box(css(".now b"))
+  ahead = tab.bounding_boxes(css(".occasion")).filter(box => box.x + box.width >= now)
+  for label in tab.bounding_boxes(css(".limit span, .now span")) {
+    expect not label.overlaps(dot) and not ahead.any(occasion => label.overlaps(occasion))
+  }
+}
+
+test "on a phone, the whole dot can be seen as it reaches the kitchens' limit" {
+  tab = open_tab("/")
+  tab.resize(390, 800)
+  start_burning(tab, 10)
+  tab.press("p")
+  wait_weeks(2)
+  expect shown(tab, "#tilt") == "16°"
+  expect not tab.bounding_box(css("#kitchen-limit span")).overlaps(tab.bounding_box(css(".now b")))
+}
+
+test "no label covers the dot, a harvest or a wedding, in any week of a two-year burn" {
+  set_time_limit(3m)
+  (width, height) = each((390, 800), (844, 390), (1280, 800))
+  tab = open_tab("/")
+  tab.resize(width, height)
+  tab.set_frame_rate(20)
+  start_burning(tab, 0)
+  for _ in 0..=104 {
+    expect_labels_cover_nothing(tab)
+    wait_weeks(1)
+  }
+}
