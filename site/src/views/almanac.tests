@@ -69,8 +69,14 @@ fn expect_labels_cover_nothing(tab: BrowserTab) {
   now = tab.bounding_box(css(".now")).x
   dot = tab.bounding_box(css(".now b"))
   ahead = tab.bounding_boxes(css(".occasion")).filter(box => box.x + box.width >= now)
-  for label in tab.bounding_boxes(css(".limit span, .now span")) {
+  strip = tab.bounding_box(css(".almanac"))
+  labels = tab.bounding_boxes(css(".limit span, .now span"))
+  for index, label in labels {
     expect not label.overlaps(dot) and not ahead.any(occasion => label.overlaps(occasion))
+
+    // Each can be read, too.
+    expect not labels[..index].any(other => other.overlaps(label))
+    expect strip.x <= label.x and strip.y <= label.y <= strip.y + strip.height - label.height
   }
 }
 
@@ -95,4 +101,25 @@ test "no label covers the dot, a harvest or a wedding, in any week of a two-year
     expect_labels_cover_nothing(tab)
     wait_weeks(1)
   }
+}
+
+// Looking every 27 weeks comes round to every part of the year.
+test "no label hides anything, on any screen, wherever the kitchens' limits go" {
+  set_time_limit(5m)
+  tab = open_tab("/")
+  tab.set_frame_rate(4)
+  start_burning(tab, 0)
+  var kitchen_limits = Set<Text>()
+  for _ in 0..46 {
+    for (width, height) in [(320, 640), (568, 320), (700, 900), (1920, 1080)] {
+      tab.resize(width, height)
+      expect_labels_cover_nothing(tab)
+    }
+
+    for label in tab.texts(css("#kitchen-limit")) { kitchen_limits.add(label) }
+    wait_weeks(27)
+  }
+
+  // The kitchens' line came up to the pond's, and went past it.
+  expect ["23°", "25°"].all(degrees => kitchen_limits.any(label => label.ends_with(degrees)))
 }
