@@ -1,5 +1,7 @@
 .almanac {
+  --label-width: 6rem;
   position: relative;
+  contain: paint;
   height: var(--console-height);
   overflow: hidden;
   border: 1px solid var(--rule);
@@ -9,12 +11,16 @@
   user-select: none;
 }
 
-.almanac > * { position: absolute }
-.almanac > svg { height: 100% }
+/* A harvest is over once it's within the leftmost 18% of the weeks, so the labels may cover that
+   much. Where they need more, the weeks make room. */
+.weeks { inset-block: 0; right: 0; width: min(100%, (100% - var(--label-width)) / 0.82); overflow: hidden }
+
+.almanac > *, .weeks > * { position: absolute }
+.weeks > svg { height: 100% }
 polygon { fill: #ffab4a66; stroke: var(--flame); stroke-width: 2; vector-effect: non-scaling-stroke }
 
 .now { inset-block: 0; border-left: 1px solid var(--cream) }
-.now span { position: absolute; bottom: 0; left: 0.7rem; color: var(--dim) }
+.now span { position: absolute; bottom: 1px; left: 0.7rem; color: var(--dim); line-height: 1 }
 
 .now b {
   position: absolute;
@@ -28,9 +34,19 @@ polygon { fill: #ffab4a66; stroke: var(--flame); stroke-width: 2; vector-effect:
 }
 
 .limit { inset-inline: 0; border-top: 1px dashed; color: #e3cf9e; transition: bottom 400ms }
-.limit span { position: absolute; z-index: 1; top: -0.6rem; left: 0.3rem; padding: 0 0.4rem; border-radius: 1rem; background: var(--panel) }
 #pond-limit { color: #7cc8ee }
-#pond-limit span { left: auto; right: 0.3rem }
+
+/* A label is fixed to the almanac, which contains it, since it may have to stand off its line. */
+.limit span {
+  position: fixed;
+  z-index: 1;
+  left: 0.15rem;
+  padding: 0 0.25rem;
+  translate: 0 50%;
+  border-radius: 1rem;
+  background: var(--panel);
+  line-height: 1.1;
+}
 
 .occasion {
   top: 0;

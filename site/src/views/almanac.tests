@@ -5,7 +5,7 @@ with test_tabs
 
 test "the almanac gives the limits, and traces the tilt" {
   tab = open_tab("/")
-  expect tab.texts(css(".limit")) == ["Pond spills over 24°", "Kitchens spill over 16°"]
+  expect tab.texts(css(".limit")) == ["Pond ≤ 24°", "Kitchens ≤ 16°"]
   start_burning(tab, 3)
   expect tab.attribute(css(".almanac polygon"), "points") == "0,0 0.5,-2 1.5,-4 2.5,-6 3,-6 3,0"
 }
@@ -27,7 +27,7 @@ test "the kitchens' limits rise as leaning houses are built" {
   start_burning(tab, 19 * 52)
 
   // Every top house now leans, and the steepest can no longer bear a level floor.
-  expect not tab.is_visible("Kitchens spill over 16°") and tab.is_visible(css("#kitchen-limit"))
+  expect not tab.is_visible("Kitchens ≤ 16°") and tab.is_visible(css("#kitchen-limit"))
   expect tab.is_visible(css("#kitchen-floor"))
 
   // The register has the newest house first. Of the newest eight, only the seventh is built over.
@@ -38,8 +38,8 @@ test "the kitchens' limits rise as leaning houses are built" {
     .filled_by(31, tilt => tilt)
     .filter(tilt => tops.all(lean => (F64(tilt) - lean).abs() <= 16.0))
   expect leans.size == 14
-  expect shown(tab, "#kitchen-floor") == "Kitchens spill under {safe[0]}°"
-  expect shown(tab, "#kitchen-limit") == "Kitchens spill over {safe[safe.size - 1]}°"
+  expect shown(tab, "#kitchen-floor") == "Kitchens ≥ {safe[0]}°"
+  expect shown(tab, "#kitchen-limit") == "Kitchens ≤ {safe[safe.size - 1]}°"
 }
 
 // How many of the strip's 32 degrees lie below an element's lower edge.
