@@ -11,8 +11,8 @@ pub const longest_frame_ms = 250.0
 
 pub type Phase = waiting | flying | paused | ended
 
-// The engine burns until the last of these lets go.
-pub type Grip = key(Text) | pointer(Int)
+// The engine burns until the last of these lets go. A bare click is one with no press before it.
+pub type Grip = key(Text) | pointer(Int) | bare_click
 
 pub var phase = Phase.waiting
 
@@ -24,6 +24,7 @@ var grips: List<Grip> = []
 var has_fresh_press = false
 
 pub live is_held = not @grips.is_empty()
+pub live is_held_by_click = @grips.has(:bare_click)
 pub live can_burn = current.voyage.ship.can_burn()
 pub live is_hurrying = @phase == :flying and not @can_burn
 
@@ -35,10 +36,18 @@ pub fn hold(grip: Grip) {
   if @phase == :ended { return }
   @phase = :flying
   @has_fresh_press = true
+
+  // A real press takes over from a bare click, so that the burn ends when the press does.
+  release(:bare_click)
   if not @grips.has(grip) { @grips.push(grip) }
 }
 
 pub fn release(grip: Grip) { @grips.retain(other => other != grip) }
+
+// One bare click holds the button down, and the next lets go. During a real press it does nothing.
+pub fn click_bare() {
+  if @is_held { release(:bare_click) } else { hold(:bare_click) }
+}
 
 pub fn pause() {
   if @phase == :flying { stop(:paused) }

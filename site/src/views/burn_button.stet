@@ -8,13 +8,24 @@ live words = if not game.can_burn {
     if current.voyage.ship.is_slow_enough() { "Braking done" } else { "Tank empty" },
     "The years fly by",
   )
+} else if game.is_held_by_click {
+  ("Burning", "Click again to level out")
 } else if game.is_held {
   ("Burning", "Let go to level out")
 } else {
   ("Hold to burn", "or hold Space")
 }
 
+// A key's click would look just like a bare one.
+fn prevent_click(event: KeyEvent) {
+  if event.key is "Enter" | " " { event.prevent_default() }
+}
+
 pub view BurnButton() {
+  // A click of the mouse or a finger comes straight after a mouseup, and has a count. Neither sign
+  // is enough alone, since a mouseup may bring no click, and a bare click may have a count.
+  var is_click_due = false
+
   <button
     id="burn"
     class="burn"
@@ -26,6 +37,13 @@ pub view BurnButton() {
     on.pointerup={game.release(:pointer(event.id))}
     on.pointercancel={game.release(:pointer(event.id))}
     on.keydown.enter={if not event.repeat { game.hold(:key(event.key)) }}
+    on.keydown={prevent_click(event)}
+    on.keyup={prevent_click(event)}
+    on.mouseup={if event.button == 0 { @is_click_due = true }}
+    on.click={
+      if not @is_click_due or event.click_count == 0 { game.click_bare() }
+      @is_click_due = false
+    }
     on.contextmenu.prevent={}
   >
     <Icon name={icons.flame}/>

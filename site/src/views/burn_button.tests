@@ -50,6 +50,16 @@ test "a real press takes over from a bare click" {
   expect_level_after_six_weeks_burn(tab)
 }
 
+test "a bare click in the middle of a press doesn't outlast it" {
+  tab = open_tab("/")
+  tab.hover(css("#burn"))
+  tab.pointer_down()
+  bare_click(tab)
+  expect is_burning(tab)
+  tab.pointer_up()
+  expect not is_burning(tab)
+}
+
 type Press = mouse | finger | space | enter
 
 test "a tap's own click doesn't leave the engine on" {
