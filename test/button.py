@@ -1,10 +1,17 @@
 #!/usr/bin/env python3
 """Works the engine with several mouse buttons at once, which a page test can't do."""
-import sys
+import random, sys
 
 sys.dont_write_bytecode = True
 from support.chromium import open_page, serve_site
 from support.playing import STEPPED_CLOCK, Mouse, expect, pass_weeks, shown
+
+WORDS = {None: "or hold Space", "left": "Let go to level out", "click": "Click again to level out"}
+
+
+def bare_click(tab, count=0):
+    click = f"new MouseEvent('click', {{bubbles: true, detail: {count}}})"
+    tab.evaluate(f"document.querySelector('#burn').dispatchEvent({click})")
 
 
 def tilt_and_fuel(tab):
@@ -29,3 +36,42 @@ with open_page(address, STEPPED_CLOCK) as tab:
     mouse.release("right")
     pass_weeks(tab, 4)
     expect(shown(tab, "#tilt"), "16°", "With the left button still down")
+
+# Whatever the other buttons do, and wherever the mouse goes, the button is down from a press of the
+# left on it until the left comes up, or the game is paused.
+with open_page(address, STEPPED_CLOCK) as tab:
+    mouse, rng, moves = Mouse(tab), random.Random(1), []
+    place, held_by = "#burn", None
+    for _ in range(600):
+        move = rng.choice(3 * ["left"] + 2 * ["#burn"] + ["right", "middle", "h1", "bare", "blur"])
+        moves.append(move)
+        if move == "bare":
+            bare_click(tab)
+            held_by = {None: "click", "click": None, "left": "left"}[held_by]
+        elif move == "blur":
+            tab.evaluate("dispatchEvent(new Event('blur'))")
+            held_by = None
+        elif move not in Mouse.BITS:
+            place = move
+            mouse.move_to(place)
+        elif move in mouse.down:
+            mouse.release(move)
+            if move == held_by:
+                held_by = None
+        else:
+            mouse.press(move)
+            if move == "left" and place == "#burn":
+                held_by = "left"
+
+        pass_weeks(tab, 0)
+        expect(shown(tab, "#burn small"), WORDS[held_by], f"After {moves[-12:]}")
+
+# A page test can't give a bare click a count, either.
+with open_page(address, STEPPED_CLOCK) as tab:
+    mouse = Mouse(tab)
+    mouse.press("left")
+    mouse.release("left")
+    for held_by in ["click", None]:
+        bare_click(tab, count=1)
+        pass_weeks(tab, 0)
+        expect(shown(tab, "#burn small"), WORDS[held_by], "After a bare click with a count")
