@@ -37,6 +37,17 @@ with open_page(address, STEPPED_CLOCK) as tab:
     pass_weeks(tab, 4)
     expect(shown(tab, "#tilt"), "16°", "With the left button still down")
 
+with open_page(address, STEPPED_CLOCK) as tab:
+    mouse = Mouse(tab)
+    mouse.move_to("h1")
+    mouse.press("right")
+    mouse.move_to("#burn")
+    tab.evaluate("getSelection().selectAllChildren(document.body)")
+    mouse.press("left")
+    mouse.move_to("h1")
+    pass_weeks(tab, 6)
+    expect(shown(tab, "#tilt"), "12°", "After a hold that moved while the page's text was selected")
+
 # Whatever the other buttons do, and wherever the mouse goes, the button is down from a press of the
 # left on it until the left comes up, or the game is paused.
 with open_page(address, STEPPED_CLOCK) as tab:
