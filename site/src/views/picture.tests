@@ -63,6 +63,23 @@ fn plaque_at(tab: BrowserTab, x: F64, y: F64) -> Text {
   tab.texts(css(".plaque")).join("")
 }
 
+test "a gable names its house, and the sky beside its peak names nobody" {
+  tab = open_still_tab()
+  wait_weeks(2)
+  leftmost = sites_of(played(1, 0, _ => false).village.houses)[2]
+  on_walls = plaque_at(tab, leftmost.x, -20.0)
+  expect on_walls.ends_with("so it stands straight.")
+
+  round_window = -leftmost.height - 0.15 * leftmost.width
+  expect color(tab, leftmost.x, round_window) == window_light
+  expect plaque_at(tab, leftmost.x, round_window) == on_walls
+
+  (left, top) = pixel_of(tab, leftmost.x, -leftmost.height - leftmost.width / 2.0)
+  tab.point_at(css("canvas"), left - 20.0, top)
+  wait_weeks(4)
+  expect not tab.is_visible(css(".plaque"))
+}
+
 // The eleventh house is built in Year 12, on the founder's house at the end of the street.
 test "a house is drawn at the lean on its plaque, and keeps it when the engine stops" {
   set_time_limit(3m)
