@@ -22,7 +22,7 @@ pub fn open_still_tab() -> BrowserTab {
 }
 
 // The pixel of the canvas that shows a point of the scene.
-fn pixel_of(tab: BrowserTab, x: F64, y: F64, view_height: F64 = 690.0) -> (F64, F64) {
+pub fn pixel_of(tab: BrowserTab, x: F64, y: F64, view_height: F64 = 690.0) -> (F64, F64) {
   canvas = tab.bounding_box(css("canvas"))
   zoom = min(canvas.width / 1270.0, canvas.height / view_height)
   (canvas.width / 2.0 + (x - 70.0) * zoom, canvas.height / 2.0 + (y + 180.0) * zoom)
@@ -56,7 +56,7 @@ test "in the villagers' view, the lamp hangs straight down from a dome that has 
   expect color(tab, 406.0, -162.0, view_height: 1035.0) == lamplight
 }
 
-fn plaque_at(tab: BrowserTab, x: F64, y: F64) -> Text {
+pub fn plaque_at(tab: BrowserTab, x: F64, y: F64) -> Text {
   (left, top) = pixel_of(tab, x, y)
   tab.point_at(css("canvas"), left, top)
   wait_weeks(4)
