@@ -2,7 +2,7 @@
 import browser
 import ../rules/village { House, Village }
 import ./motion { Motion }
-import ./paint { Pen, box, disc, line, scatter, shape, upright }
+import ./paint { Pen, Point, box, disc, line, scatter, shape, upright }
 import ./skyline { Site, sites_of }
 
 const wall_colors = [
@@ -23,12 +23,23 @@ pub fn draw(pen: Pen, village: Village, motion: Motion, is_over: Bool) {
     is_on_top = village.is_on_top(index)
     if is_on_top { draw_smoke(pen, site, index, motion) }
     upright(pen, site.x, site.y, site.lean, () => {
-      if not is_over { pen.scale(1, share_raised(house, motion.week)) }
+      pen.scale(1, share_raised(house, motion.week, is_over))
       draw_walls(pen, site, index)
       draw_openings(pen, site, index)
       if is_on_top { draw_gable(pen, site, index, motion) } else { draw_eaves(pen, site, index) }
     })
   }
+}
+
+// Which house `draw` leaves in front at a point of the scene. The street hides what's below it.
+pub fn house_at(point: Point, village: Village, motion: Motion, is_over: Bool) -> Int? {
+  if point.1 > 0.0 { return none }
+  for index, site in sites_of(village.houses) {
+    raised = share_raised(village.houses[index], motion.week, is_over)
+    if site.covers(point, village.is_on_top(index), raised) { return index }
+  }
+
+  none
 }
 
 pub fn draw_outline(pen: Pen, site: Site) {
@@ -39,22 +50,15 @@ pub fn draw_outline(pen: Pen, site: Site) {
   })
 }
 
-fn share_raised(house: House, week: F64) -> F64 {
-  if house.built == 0 { return 1.0 }
+fn share_raised(house: House, week: F64, is_over: Bool) -> F64 {
+  if house.built == 0 or is_over { return 1.0 }
   ((week + 1.0 - F64(house.built)) / raising_weeks).clamp(0.01, 1.0).sqrt()
 }
 
 fn draw_walls(pen: Pen, site: Site, index: Int) {
   (half, top) = (site.width / 2.0, -site.height)
-  box(
-    pen,
-    if site.story == 0 { "#8d8578" } else { timber },
-    4.0 - half,
-    -1.0,
-    site.width - 8.0,
-    15.0,
-  )
-  box(pen, wall_colors[index % wall_colors.size], -half, top, site.width, site.height)
+  shape(pen, if site.story == 0 { "#8d8578" } else { timber }, site.footing())
+  shape(pen, wall_colors[index % wall_colors.size], site.walls())
   box(pen, "#3a20401f", -half, top, 9.0, site.height)
   box(pen, "#3a20402b", -half, top, site.width, 8.0)
   line(pen, timber, 2.2, [(-half, top), (-half, 0.0), (half, 0.0), (half, top)])
@@ -96,22 +100,13 @@ fn draw_window(pen: Pen, x: F64, y: F64) {
 }
 
 fn draw_eaves(pen: Pen, site: Site, index: Int) {
-  (half, top) = (site.width / 2.0, -site.height)
-  corners = [
-    (-half - 6.0, top + 3.0),
-    (3.0 - half, top - 6.0),
-    (half - 3.0, top - 6.0),
-    (half + 6.0, top + 3.0),
-  ]
-  shape(pen, roof_colors[index % roof_colors.size], corners)
+  shape(pen, roof_colors[index % roof_colors.size], site.eaves())
 }
 
 fn draw_gable(pen: Pen, site: Site, index: Int, motion: Motion) {
   (half, top) = (site.width / 2.0, -site.height)
-  left = (-half - 7.0, top + 3.0)
-  peak = (0.0, top - half)
-  right = (half + 7.0, top + 3.0)
-  box(pen, "#8a5a48", 0.5 * half - 4.0, top - half, 9.0, half)
+  [left, peak, right] = site.gable()
+  shape(pen, "#8a5a48", site.chimney())
   shape(pen, roof_colors[index % roof_colors.size], [left, peak, right])
   shape(pen, "#20103026", [left, peak, (-0.3 * half, top + 3.0)])
   disc(pen, "#ffdf82", 0.0, top - 0.3 * half, 3.4)

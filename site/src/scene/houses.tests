@@ -2,9 +2,24 @@ import codec
 import test_tabs { BrowserTab, TestColor, css }
 import ../playing { start_burning, wait_weeks }
 import ../rules/village { couple_born }
+import ../rules/voyage { played }
 import ../views/picture { open_still_tab, pixel_of, plaque_at }
 
-with test_tabs
+test "a chimney is part of its house, and the street below it isn't" {
+  village = played(1, 0, _ => false).village
+  site = sites_of(village.houses)[2]
+  chimney_top = site.point(site.width / 4.0, site.height + site.width / 2.0 - 2.0)
+  expect house_at(chimney_top, village, Motion {}, false) == 2
+  expect house_at(site.point(0.0, -5.0), village, Motion {}, false) is none
+}
+
+test "a new house's gable can't be pointed at until it has risen" {
+  village = played(1, 104, _ => false).village
+  (site, built) = (sites_of(village.houses)[5], F64(village.houses[5].built))
+  gable = site.point(0.0, site.height + 10.0)
+  expect house_at(gable, village, Motion { week: built }, false) is none
+  expect house_at(gable, village, Motion { week: built + 6.0 }, false) == 5
+}
 
 // What the canvas shows at a point of the scene, as the houses' colors are written. It's none where
 // the sky shows through, and empty at an edge.
@@ -41,7 +56,8 @@ fn points_around(site: Site) -> List<(F64, F64)> {
 }
 
 // A hard burn and a long rest leave stacks that lean across one another.
-test "the plaque names whichever house is painted under the pointer, and never the sky" {
+test "the plaque names whichever house is painted under the pointer, and never the sky"
+    with test_tabs {
   set_time_limit(10m)
   tab = open_still_tab()
   tab.set_frame_rate(4)

@@ -12,11 +12,53 @@ pub fn Site.point(self, across: F64, up: F64) -> Point {
   (@x + across * cosine - up * sine, @y - across * sine - up * cosine)
 }
 
-// Whether a point of the scene is on the house's walls or eaves.
-pub fn Site.covers(self, point: Point) -> Bool {
+// These are the corners of the house's parts, clockwise, as it's drawn upright about the middle of
+// its floor. The pen and the pointer both go by them.
+pub fn Site.walls(self) -> List<Point> { block(-@width / 2.0, -@height, @width, @height) }
+
+pub fn Site.footing(self) -> List<Point> { block(4.0 - @width / 2.0, -1.0, @width - 8.0, 15.0) }
+
+pub fn Site.chimney(self) -> List<Point> {
+  half = @width / 2.0
+  block(0.5 * half - 4.0, -@height - half, 9.0, half)
+}
+
+pub fn Site.gable(self) -> [Point; 3] {
+  (half, top) = (@width / 2.0, -@height)
+  [(-half - 7.0, top + 3.0), (0.0, top - half), (half + 7.0, top + 3.0)]
+}
+
+pub fn Site.eaves(self) -> List<Point> {
+  (half, top) = (@width / 2.0, -@height)
+  [
+    (-half - 6.0, top + 3.0),
+    (3.0 - half, top - 6.0),
+    (half - 3.0, top - 6.0),
+    (half + 6.0, top + 3.0),
+  ]
+}
+
+fn block(x: F64, y: F64, width: F64, height: F64) -> List<Point> {
+  [(x, y), (x + width, y), (x + width, y + height), (x, y + height)]
+}
+
+// Whether a point of the scene is on the house, which has been `raised` to a share of its height.
+pub fn Site.covers(self, point: Point, is_on_top: Bool, raised: F64) -> Bool {
   (sine, cosine) = (@lean.to_radians().sin(), @lean.to_radians().cos())
   (x, y) = (point.0 - @x, point.1 - @y)
-  (x * cosine - y * sine).abs() <= @width / 2.0 and 0.0 <= -x * sine - y * cosine <= @height + 6.0
+  at = (x * cosine - y * sine, (x * sine + y * cosine) / raised)
+  if encloses(@walls(), at) or encloses(@footing(), at) { return true }
+  if is_on_top { encloses(@gable(), at) or encloses(@chimney(), at) } else { encloses(@eaves(), at) }
+}
+
+// The corners have to go clockwise round a shape with no dents.
+fn encloses(corners: [Point], point: Point) -> Bool {
+  for index, from in corners {
+    to = corners[(index + 1) % corners.size]
+    if (to.0 - from.0) * (point.1 - from.1) < (to.1 - from.1) * (point.0 - from.0) { return false }
+  }
+
+  true
 }
 
 // A site for each house, in the same order.

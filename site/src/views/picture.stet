@@ -66,10 +66,10 @@ fn paint_frame(canvas: HTMLCanvasElement, pen: Pen) {
 // This is asked in every frame, since a burn can roll a house out from under a still pointer.
 fn outline_pointed_house(pen: Pen, view_from: Camera) -> House? {
   point = view_from.point_under(try @pointer)
-  sites = sites_of(current.voyage.village.houses)
-  index = try sites.find_where(site => site.covers(point))
-  houses.draw_outline(pen, sites[index])
-  current.voyage.village.houses[index]
+  village = current.voyage.village
+  index = try houses.house_at(point, village, @scene.motion, not current.voyage.ship.is_under_way())
+  houses.draw_outline(pen, sites_of(village.houses)[index])
+  village.houses[index]
 }
 
 pub view Picture() {
