@@ -33,16 +33,23 @@ pub live now = max(F64(current.voyage.ship.week - 1) + @week_part, 0.0)
 
 // Pressing the button also starts the voyage, or takes it up again.
 pub fn hold(grip: Grip) {
+  // A real press takes over from a bare click, so that the burn ends when the press does.
+  claim if old @phase != :ended { @grips.has(:bare_click) == (grip == :bare_click) }
+
   if @phase == :ended { return }
   @phase = :flying
   @has_fresh_press = true
-
-  // A real press takes over from a bare click, so that the burn ends when the press does.
   release(:bare_click)
   if not @grips.has(grip) { @grips.push(grip) }
 }
 
-pub fn release(grip: Grip) { @grips.retain(other => other != grip) }
+pub fn release(grip: Grip) {
+  claim every other: Grip {
+    @grips.has(other) == (other != grip and (old @grips).has(other))
+  }
+
+  @grips.retain(other => other != grip)
+}
 
 // One bare click holds the button down, and the next lets go. During a real press it does nothing.
 pub fn click_bare() {
@@ -50,6 +57,8 @@ pub fn click_bare() {
 }
 
 pub fn pause() {
+  claim if old @phase == :flying { @grips.is_empty() and not @has_fresh_press }
+
   if @phase == :flying { stop(:paused) }
 }
 

@@ -48,7 +48,11 @@ pub fn Site.covers(self, point: Point, is_on_top: Bool, raised: F64) -> Bool {
   (x, y) = (point.0 - @x, point.1 - @y)
   at = (x * cosine - y * sine, (x * sine + y * cosine) / raised)
   if encloses(@walls(), at) or encloses(@footing(), at) { return true }
-  if is_on_top { encloses(@gable(), at) or encloses(@chimney(), at) } else { encloses(@eaves(), at) }
+  if is_on_top {
+    encloses(@gable(), at) or encloses(@chimney(), at)
+  } else {
+    encloses(@eaves(), at)
+  }
 }
 
 // The corners have to go clockwise round a shape with no dents.
