@@ -1,9 +1,10 @@
 // The voyage that's being flown. Only this file can change it, and package.stet lets the page use
 // nothing here but these three names. So a voyage goes forward or starts afresh, and never back.
 import ./rules/ship { Ship }
+import ./rules/village_number { VillageNumber, village_count }
 import ./rules/voyage { Voyage }
 
-pub var voyage = Voyage(Random.below(1_000_000))
+pub var voyage = Voyage(Random.below(village_count))
 
 pub fn pass_week(is_held: Bool) {
   claim @voyage.presses == old @voyage.presses + [is_held]
@@ -15,8 +16,10 @@ pub fn pass_week(is_held: Bool) {
   @voyage.pass_week(is_held)
 }
 
-pub fn begin_anew() {
+// With no number, the village is drawn at random.
+pub fn begin_anew(village: VillageNumber?) {
   claim @voyage.ship == Ship() and @voyage.entries.is_empty()
+  claim village is none or @voyage.number == village
 
-  @voyage = Voyage(Random.below(1_000_000))
+  @voyage = Voyage(village else Random.below(village_count))
 }

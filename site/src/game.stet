@@ -1,5 +1,6 @@
 // The game that's being played: its clock, and whatever is holding the button down.
 import ./current
+import ./rules/village_number { VillageNumber }
 
 const week_ms = 70.0
 
@@ -67,18 +68,18 @@ pub fn toggle_pause() {
 }
 
 // Gives up a voyage, which app.stet only allows once the player has agreed.
-pub fn abandon() { start_over() }
+pub fn abandon() { start_over(none) }
 
-pub fn fly_again() {
+pub fn fly_again(village: VillageNumber?) {
   claim if old current.voyage.ship.is_under_way() { current.voyage == old current.voyage }
   claim if not old current.voyage.ship.is_under_way() { current.voyage.presses.is_empty() }
 
-  if not current.voyage.ship.is_under_way() { start_over() }
+  if not current.voyage.ship.is_under_way() { start_over(village) }
 }
 
-fn start_over() {
+fn start_over(village: VillageNumber?) {
   stop(:waiting)
-  current.begin_anew()
+  current.begin_anew(village)
   @week_part = 0.0
 }
 

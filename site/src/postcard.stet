@@ -2,6 +2,7 @@
 import browser
 import ./rules/ending { headline, small_print }
 import ./rules/ship { Fate }
+import ./rules/village_number { village_name }
 import ./rules/voyage { Voyage }
 import ./scene/camera { Camera }
 import ./scene/paint { Pen, box }
@@ -31,6 +32,7 @@ fn draw_caption(pen: Pen, voyage: Voyage, fate: Fate) {
   // No test can read the words back from the pixels.
   claim write(text: headline(voyage, fate)) called
   claim write(text: small_print(voyage)) called
+  claim write(text: village_name(voyage.number)) called
 
   box(pen, "#f6ecd6", 0.0, picture_height, F64(width), F64(height) - picture_height)
   pen.fill_style = "#33150a"
@@ -40,6 +42,8 @@ fn draw_caption(pen: Pen, voyage: Voyage, fate: Fate) {
   write(pen, small_print(voyage), 50, picture_height + 122.0)
   pen.text_align = :right
   write(pen, "The Village Under Thrust", width - 50, picture_height + 122.0)
+  pen.font = "bold 36px Georgia, serif"
+  write(pen, village_name(voyage.number), width - 50, picture_height + 72.0)
 }
 
 // A claim can't name the browser's own call.

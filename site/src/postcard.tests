@@ -62,8 +62,9 @@ test "the postcard shows each stack at the leans in the register, above a captio
     expect color_on(card, x, y) == window_light
   }
 
-  [title] = writing(card, 882, 970) else panic("the headline isn't in one piece")
+  [title, village] = writing(card, 882, 970) else panic("the top line isn't in two pieces")
   [summary, credit] = writing(card, 970, 1040) else panic("the small print has run together")
   expect (title.0 - 50).abs() < 6 and (summary.0 - 50).abs() < 6 and (credit.1 - 1550).abs() < 6
   expect title.1 > 450 and summary.1 > 600
+  expect (village.1 - 1550).abs() < 6 and village.0 < 1400
 }

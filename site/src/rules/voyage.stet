@@ -8,8 +8,10 @@ import ./spill_rules {
 }
 import ./spills { Entry, Hazard, is_mopping, strain, upsets_kitchen }
 import ./village { Village, gentle_tilts_build_gently }
+import ./village_number { VillageNumber }
 
 pub type Voyage {
+  pub readonly number: VillageNumber,
   pub readonly ship: Ship,
   pub readonly village: Village,
   pub readonly couples: List<Couple>,
@@ -39,14 +41,16 @@ pub type Voyage {
   }
   // No method moves a wedding, or straightens, moves or pulls down a house.
   claim every method {
-    @couples == old @couples
+    @number == old @number
+      and @couples == old @couples
       and every index, house in old @village.houses { @village.houses.get(index) == house }
   }
 
-pub fn Voyage.new(seed: Int) -> Voyage {
+pub fn Voyage.new(number: VillageNumber) -> Voyage {
   claim result.ship == Ship() and result.entries.is_empty()
+  claim result.number == number and result.couples == couples_from(number)
 
-  couples = couples_from(seed)
+  couples = couples_from(number)
   var village = Village()
   for index, couple in couples {
     invariant village.tilts.is_empty() and village.houses.size == min(index, founding_couples)
@@ -54,7 +58,7 @@ pub fn Voyage.new(seed: Int) -> Voyage {
     if couple.wedding.end <= 0 { village.build_for(couple) }
   }
 
-  Voyage { ship: Ship(), village, couples, presses: [], entries: [] }
+  Voyage { number, ship: Ship(), village, couples, presses: [], entries: [] }
 }
 
 pub fn Voyage.pass_week(edit self, is_held: Bool) {

@@ -1,8 +1,8 @@
 import ./spills { kitchen_range }
 
 // Plays until `last_week` or the voyage's end, with `pilot` working the button.
-pub fn played(seed: Int, last_week: Int, pilot: fn(Voyage) -> Bool) -> Voyage {
-  var voyage = Voyage(seed)
+pub fn played(number: VillageNumber, last_week: Int, pilot: fn(Voyage) -> Bool) -> Voyage {
+  var voyage = Voyage(number)
   while voyage.ship.is_under_way() and voyage.ship.week < last_week {
     voyage.pass_week(pilot(voyage))
   }
@@ -10,8 +10,8 @@ pub fn played(seed: Int, last_week: Int, pilot: fn(Voyage) -> Bool) -> Voyage {
   voyage
 }
 
-test "the founders' houses stand straight" (seed: Int) {
-  expect Voyage(seed).village.houses.map(house => house.lean) == [0, 0, 0, 0, 0]
+test "the founders' houses stand straight" (number: VillageNumber) {
+  expect Voyage(number).village.houses.map(house => house.lean) == [0, 0, 0, 0, 0]
 }
 
 test "each wedding ends with one new house" {
@@ -93,4 +93,19 @@ pub fn careful_pilot(voyage: Voyage) -> Bool {
 test "a careful pilot can reach orbit without a single spill" {
   voyage = played(each(1, 2, 3), 5200, careful_pilot)
   expect voyage.ship.fate() == :orbit and voyage.spill_count() == 0
+}
+
+// In every year, 23 weeks held, 16 off, 8 held and 5 off.
+pub fn is_held_steadily(week: Int) -> Bool { week % 52 < 23 or 39 <= week % 52 < 47 }
+
+pub fn flown_steadily(number: VillageNumber, last_week: Int = 5200) -> Voyage {
+  played(number, last_week, it => is_held_steadily(it.ship.week))
+}
+
+// Kept voyages and links rely on this, so a change to how people are drawn has to keep it.
+test "a number always gives the same people and weddings" {
+  voyage = flown_steadily(4021)
+  expect voyage.couples[founding_couples].names() == "Milo and Suki"
+  expect (voyage.ship.fuel, voyage.spill_count(), voyage.village.houses.size) == (2_030, 120, 43)
+  expect flown_steadily(7).spill_count() == 120 and Voyage(7).couples != voyage.couples
 }

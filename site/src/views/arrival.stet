@@ -7,6 +7,7 @@ import ../postcard
 import ../rules/ending { headline, skyline_summary, verdict }
 import ../rules/ship { Fate }
 import ../rules/spills { Hazard }
+import ../rules/village_number { village_name }
 import ./records { icon_of }
 
 const no_record: Int? = none
@@ -27,7 +28,7 @@ fn tally(hazard: Hazard) -> Text {
 pub view Arrival(fate: Fate) {
   var is_ready = false
 
-  // On a phone, "Fly again" appears under a thumb that may still be tapping the engine.
+  // On a phone, "New village" appears under a thumb that may still be tapping the engine.
   task wait_for_thumb {
     await sleep(1s)
     @is_ready = true
@@ -42,6 +43,7 @@ pub view Arrival(fate: Fate) {
   // This takes the focus, or a late tap of Space would press whichever button was last used.
   <section class="arrival {fate.name}" aria-label="The end of the voyage" tabindex="-1" autofocus>
     <div role="alert">
+      <b class="village">{village_name(current.voyage.number)}</b>
       <h2>{headline(current.voyage, fate)}</h2>
       <p id="verdict">"{verdict(current.voyage, fate)} {skyline_summary(current.voyage)}"</p>
       <ul>
@@ -49,8 +51,11 @@ pub view Arrival(fate: Fate) {
       </ul>
     </div>
     <div class="next">
-      <button class="primary" disabled={not @is_ready} on.click={game.fly_again()}>
-        "Fly again"
+      <button class="primary" disabled={not @is_ready} on.click={game.fly_again(none)}>
+        "New village"
+      </button>
+      <button disabled={not @is_ready} on.click={game.fly_again(current.voyage.number)}>
+        "Fly this village again"
       </button>
       <button disabled={not @is_ready} on.click={postcard.download(current.voyage, fate)}>
         "Save a postcard"

@@ -14,7 +14,7 @@ test "a ship that's left to coast flies past just as forecast, and sets no recor
   expect shown(tab, "#coasting") == "Fly past in Year 38, at 40.0 km/s"
 
   wait_weeks(1930)
-  expect becomes_true(2s, () => tab.is_visible("Fly again")) and tab.is_disabled("Fly again")
+  expect becomes_true(2s, () => tab.is_visible("New village")) and tab.is_disabled("New village")
   expect shown(tab, ".arrival h2") == "We flew past in Year 38, at 40.0 km/s"
   expect shown(tab, "#verdict").ends_with("houses stand straight.")
   expect not tab.is_visible(css("#best"))
@@ -27,7 +27,7 @@ test "a ship that's left to coast flies past just as forecast, and sets no recor
   // The engine is finished with.
   tab.press("space")
   wait_weeks(10)
-  expect fuel(tab) == 33_000 - 12 and tab.is_visible("Fly again")
+  expect fuel(tab) == 33_000 - 12 and tab.is_visible("New village")
 }
 
 // By week 2,320 the braking is done with under a million units to go, which takes until Year 46.
@@ -59,7 +59,7 @@ test "a late, hard burn reaches orbit, and its spills are tallied and remembered
   expect shown(tab, "#best") == "Best arrival: {min(record, 79)} spills"
   expect tab.stored(:local, "fewest-spills") == "{min(record, 79)}"
 
-  tab.click("Fly again")
+  tab.click("New village")
   expect tab.texts(css(".gauges dd")) == ["Spring, Year 1", "0°", "40.0 km/s", "33,000", "0"]
   expect tab.count(css(".chronicle li")) == 1
 }
@@ -77,7 +77,7 @@ test "a ship that brakes at once is still far out when the lamp fails, and sets 
   expect color(tab, 285.0, -310.0) == lamplight
 
   wait_weeks(620)
-  expect becomes_true(3s, () => tab.is_visible("Fly again"))
+  expect becomes_true(3s, () => tab.is_visible("New village"))
   expect shown(tab, ".arrival h2") == "The lamp went out in Year 100"
   expect shown(tab, "#verdict").starts_with("It's a long way to go by candle.")
   expect shown(tab, "#verdict").contains(" Of 55 houses, ")
@@ -118,11 +118,29 @@ test "wherever the focus was, working the engine just after the end changes noth
   for _ in 0..each(1..=7) { tab.press("tab") }
   keys: List<Text> = if tab.is_focused(css("#burn")) { ["space", "enter"] } else { ["space"] }
   wait_weeks(1980)
-  expect tab.is_enabled("Fly again")
+  expect tab.is_enabled("New village")
 
   ending = tab.screen()
   for key in keys {
     tab.press(key)
     expect tab.screen() == ending
   }
+}
+
+test "the welcome, the pause and the ending name the village, which can be flown again" {
+  set_time_limit(5m)
+  tab = open_tab("/")
+  tab.set_frame_rate(4)
+  village = shown(tab, ".welcome .village")
+  expect village.strip_prefix("Village ")?.to_int() is some(0..=999_999)
+  tab.press("space")
+  tab.press("p")
+  expect shown(tab, ".paused .village") == village
+
+  tab.press("p")
+  wait_weeks(1980)
+  expect shown(tab, ".arrival .village") == village
+  is_same = each(true, false)
+  tab.click(if is_same { "Fly this village again" } else { "New village" })
+  expect (shown(tab, ".welcome .village") == village) == is_same and fuel(tab) == 33_000
 }

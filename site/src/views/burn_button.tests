@@ -100,7 +100,7 @@ test "a new voyage doesn't inherit a bare click, whether the last was abandoned 
     tab.click("Abandon it")
   } else {
     wait_weeks(1750)
-    tab.click("Fly again")
+    tab.click("New village")
   }
 
   expect not is_burning(tab) and shown(tab, "#burn small") == "or hold Space"

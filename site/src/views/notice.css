@@ -15,10 +15,17 @@
 h2 { margin: 0; color: #ffd98a; font-size: 1.5em }
 p { margin: 0.4em 0 0 }
 
+.village { color: #ffd98a; white-space: nowrap }
+.welcome .village { float: right }
+
 .paused { left: 50%; width: max-content; translate: -50%; text-align: center }
 
 /* On a small stage the words stop shrinking with the dome, so they need its whole width. */
 @container (max-width: 43rem) or (max-height: 23rem) {
   .welcome { inset: 0.4rem 0.4rem auto; width: auto; padding: 0.6em 0.8em }
   .welcome h2 { font-size: 1.3em }
+}
+
+@container (max-height: 10rem) {
+  .welcome { inset: 0.25rem 0.25rem auto; padding: 0.3em 0.6em; line-height: 1.2 }
 }

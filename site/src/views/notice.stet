@@ -1,8 +1,12 @@
 // The words in the village's sky, while the clock is stopped.
+import ../current
 import ../game
 import ../rules/ship { lamp_years }
+import ../rules/village_number { village_name }
 
 pub view Notice() {
+  live village = village_name(current.voyage.number)
+
   if game.phase == :waiting {
     <div class="notice welcome">
       <h2>"We're going too fast for our new sun."</h2>
@@ -10,11 +14,15 @@ pub view Notice() {
         "Hold the button to brake, and the whole village leans. Let go for harvests and weddings. "
         "Children build for the tilt they grow up with, so each generation can take a harder burn."
       </p>
-      <p>"Don't slow down too soon: our lamp lasts {lamp_years} years."</p>
+      <p>
+        "Don't slow down too soon: our lamp lasts {lamp_years} years. "
+        <b class="village">{@village}</b>
+      </p>
     </div>
   } else if game.phase == :paused {
     <div class="notice paused">
       <h2>"Paused"</h2>
+      <b class="village">{@village}</b>
       <p>"Press P, or fire the engine, to go on."</p>
     </div>
   }

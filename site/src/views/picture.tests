@@ -115,7 +115,7 @@ test "an engine that's burning as the ship flies past goes out, and the village 
 
   wait_weeks(80)
   tab.key_up("space")
-  expect tab.is_visible("Fly again") and shown(tab, "#tilt") == "0°"
+  expect tab.is_visible("New village") and shown(tab, "#tilt") == "0°"
   expect color(tab, 640.0, 60.0) != flame and color(tab, 285.0, -310.0) == lamplight
 }
 

@@ -8,7 +8,7 @@ import ../preferences
 action ask_to_start_over() {
   skip if running
 
-  if game.phase == :ended { return game.fly_again() }
+  if game.phase == :ended { return game.fly_again(none) }
 
   game.pause()
   is_agreed = await dialog.confirm(
