@@ -7,6 +7,7 @@ limits site
   // No handler may put back an earlier voyage. A new way to change it has to be listed here.
   nobody may use site/src/current.stet except site/src/current.voyage, site/src/current.pass_week, site/src/current.begin_anew
   only site/src/game may use site/src/current.pass_week, site/src/current.begin_anew
-  only site/src/current may use site/src/rules/voyage.Voyage.new, site/src/rules/voyage.Voyage.pass_week
+  only site/src/current may use site/src/rules/voyage.Voyage.pass_week
+  only site/src/current, site/src/rules/flight may use site/src/rules/voyage.Voyage.new, site/src/rules/voyage.Voyage.fly_on
 
 ui site/

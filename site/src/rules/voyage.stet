@@ -92,6 +92,13 @@ pub fn Voyage.pass_week(edit self, is_held: Bool) {
   if @has_just_saved_harvest() { @entries.push(Entry { week, event: :harvest_saved }) }
 }
 
+// Flies these weeks, or as many of them as come before the end.
+pub fn Voyage.fly_on(edit self, presses: [Bool]) {
+  for is_held in presses {
+    if @ship.is_under_way() { @pass_week(is_held) }
+  }
+}
+
 fn Voyage.has_just_saved_harvest(self) -> Bool {
   claim result == is_harvest_saved(@ship.week - 1, @village.tilts)
 
