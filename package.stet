@@ -5,7 +5,8 @@ limits site
   may connect to self
 
   // No handler may put back an earlier voyage. A new way to change it has to be listed here.
-  nobody may use site/src/current.stet except site/src/current.voyage, site/src/current.pass_week, site/src/current.begin_anew
+  nobody may use site/src/current.stet except site/src/current.voyage, site/src/current.id, site/src/current.pass_week, site/src/current.begin_anew, site/src/current.take_up
+  only site/src/keeping may use site/src/current.take_up
   only site/src/game may use site/src/current.pass_week, site/src/current.begin_anew
   only site/src/current may use site/src/rules/voyage.Voyage.pass_week
   only site/src/current, site/src/rules/flight may use site/src/rules/voyage.Voyage.new, site/src/rules/voyage.Voyage.fly_on

@@ -17,8 +17,10 @@ import ./views/toolbar { Toolbar }
 claim before game.abandon() { dialog.confirm returned true }
 claim never uses current.begin_anew except [game.abandon, game.fly_again]
 
-// Whether the latest press of Space was the engine's. It can outlast the voyage.
-var is_space_taken = false
+task begin { game.open() }
+
+// Whether the latest press of Space was the engine's. It can outlast the voyage, or a reload.
+var is_space_taken = true
 
 // Space is the engine's wherever the focus is, so it never presses the button that was last
 // clicked.

@@ -1,10 +1,14 @@
 // The voyage that's being flown. Only this file can change it, and package.stet lets the page use
-// nothing here but these three names. So a voyage goes forward or starts afresh, and never back.
+// nothing here but the names that it lists. So a voyage goes forward or starts afresh, and never
+// back.
+import page
+import ./rules/flight { Flight }
 import ./rules/ship { Ship }
 import ./rules/village_number { VillageNumber, village_count }
 import ./rules/voyage { Voyage }
 
 pub var voyage = Voyage(Random.below(village_count))
+pub var id = page.uuid()
 
 pub fn pass_week(is_held: Bool) {
   claim @voyage.presses == old @voyage.presses + [is_held]
@@ -22,4 +26,19 @@ pub fn begin_anew(village: VillageNumber?) {
   claim village is none or @voyage.number == village
 
   @voyage = Voyage(village else Random.below(village_count))
+  @id = page.uuid()
+}
+
+// Takes up a voyage that was kept. Returns false if it's this one, but isn't a way on from here.
+pub fn take_up(flight: Flight) -> Bool {
+  if flight.id != @id {
+    @voyage = flight.replay()
+    @id = flight.id
+    return true
+  }
+
+  presses = flight.presses()
+  if not presses.starts_with(@voyage.presses) { return false }
+  @voyage.fly_on(presses[@voyage.presses.size..])
+  true
 }

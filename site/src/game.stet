@@ -1,5 +1,6 @@
 // The game that's being played: its clock, and whatever is holding the button down.
 import ./current
+import ./keeping
 import ./rules/village_number { VillageNumber }
 
 const week_ms = 70.0
@@ -16,6 +17,9 @@ pub type Phase = waiting | flying | paused | ended
 pub type Grip = key(Text) | pointer(Int) | bare_click
 
 pub var phase = Phase.waiting
+
+// This counts the times that the voyage has changed other than by flying a week here.
+pub var leaps = 0
 
 // How much of the latest week has been shown, from 0 to 1.
 var week_part = 0.0
@@ -78,9 +82,22 @@ pub fn fly_again(village: VillageNumber?) {
 }
 
 fn start_over(village: VillageNumber?) {
-  stop(:waiting)
   current.begin_anew(village)
+  keeping.keep()
+  come_to_rest()
+}
+
+// Takes up the voyage that was kept, or else keeps the new one.
+pub fn open() {
+  if keeping.look() == :taken_up { come_to_rest() } else { keeping.keep() }
+}
+
+// A voyage that's new to this tab is stopped, with the button let go.
+fn come_to_rest() {
+  ship = current.voyage.ship
+  stop(if not ship.is_under_way() { :ended } else if ship.week == 0 { :waiting } else { :paused })
   @week_part = 0.0
+  @leaps += 1
 }
 
 fn stop(next: Phase) {
@@ -107,6 +124,7 @@ fn pass_time(weeks: F64) {
     @week_part -= 1.0
     current.pass_week(@is_held or @has_fresh_press)
     @has_fresh_press = false
+    keeping.keep()
     if not current.voyage.ship.is_under_way() { stop(:ended) }
   }
 }

@@ -1,5 +1,7 @@
 // Steps that the page tests share.
-import test_tabs { BrowserTab, css, wait }
+import test_tabs { BrowserTab, css, open_blank_tab, wait }
+import ./rules/flight { Flight }
+import ./rules/voyage { Voyage }
 
 // The text of the one element that a selector matches.
 pub fn shown(tab: BrowserTab, selector: Str) -> Text {
@@ -21,4 +23,21 @@ pub fn start_burning(tab: BrowserTab, weeks: Int) {
   tab.key_down("space")
   wait(55ms)
   wait_weeks(weeks)
+}
+
+pub fn gauges(tab: BrowserTab) -> List<Text> { tab.texts(css(".gauges dd")) }
+
+// Time passes here, so a voyage that's still flying would be found out.
+pub fn expect_paused_at(tab: BrowserTab, tilt: Int, fuel_left: Int) {
+  wait_weeks(4)
+  expect tab.is_visible("Paused") and not is_burning(tab) and tab.count(css("dialog[open]")) == 0
+  expect shown(tab, "#tilt") == "{tilt}°" and fuel(tab) == fuel_left
+}
+
+// Opens the page in a browser that has kept this voyage.
+pub fn open_with(voyage: Voyage) -> BrowserTab {
+  tab = open_blank_tab()
+  tab.store(:local, "voyage", Flight.of("kept", voyage).write())
+  tab.visit("/")
+  tab
 }

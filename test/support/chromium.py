@@ -46,6 +46,11 @@ class Tab:
                 sys.exit(complaint)
             time.sleep(0.05)
 
+    def visit(self, address):
+        self.evaluate("window.isLeft = true")
+        self.call("Page.navigate", url=address)
+        self.wait_until("!window.isLeft && !!document.querySelector('main')", "The page didn't load.")
+
 
 @contextlib.contextmanager
 def open_page(address, first_script):
@@ -77,8 +82,7 @@ def open_page(address, first_script):
             tab = Tab(commands, replies)
             tab.call("Page.enable")
             tab.call("Page.addScriptToEvaluateOnNewDocument", source=first_script)
-            tab.call("Page.navigate", url=address)
-            tab.wait_until("!!document.querySelector('#burn')", "The page didn't load.")
+            tab.visit(address)
             yield tab
         finally:
             browser.terminate()

@@ -96,7 +96,7 @@ test "a careful pilot can reach orbit without a single spill" {
 }
 
 // In every year, 23 weeks held, 16 off, 8 held and 5 off.
-pub fn is_held_steadily(week: Int) -> Bool { week % 52 < 23 or 39 <= week % 52 < 47 }
+fn is_held_steadily(week: Int) -> Bool { week % 52 < 23 or 39 <= week % 52 < 47 }
 
 pub fn flown_steadily(number: VillageNumber, last_week: Int = 5200) -> Voyage {
   played(number, last_week, it => is_held_steadily(it.ship.week))

@@ -18,19 +18,17 @@ pub fn Scene.new() -> Scene {
   Scene { motion: Motion {}, commotion: Commotion(), entries_seen: 0 }
 }
 
-// The scene ten seconds after a voyage has ended, when everything has come to rest.
-pub fn Scene.settled(voyage: Voyage) -> Scene {
+// The scene ten seconds after a voyage has stopped, when everything has come to rest.
+pub fn Scene.settled(voyage: Voyage, is_calm: Bool = false) -> Scene {
   var scene = Scene { ..Scene(), entries_seen: voyage.entries.size }
   while scene.motion.seconds < 10.0 {
-    scene.advance(voyage, F64(voyage.ship.latest_week()), longest_step, false)
+    scene.advance(voyage, F64(voyage.ship.latest_week()), longest_step, is_calm)
   }
 
   scene
 }
 
 pub fn Scene.advance(edit self, voyage: Voyage, week: F64, seconds: F64, is_calm: Bool) {
-  // Time only goes back when a new voyage has begun.
-  if week < @motion.week or voyage.entries.size < @entries_seen { self = Scene() }
   @motion.follow(voyage.ship, week, seconds, is_calm)
   for entry in voyage.entries[@entries_seen..] { @commotion.act_out(entry.event, voyage.village) }
   @entries_seen = voyage.entries.size

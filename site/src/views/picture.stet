@@ -16,6 +16,7 @@ import ../scene/scene { Scene }
 const usual_roll = 0.13
 
 var scene = Scene()
+var leaps_seen = 0
 var roll = 0.0
 var pointer: Point? = none
 var pointed_house: House? = none
@@ -23,9 +24,11 @@ var pointed_house: House? = none
 fn animate(canvas: HTMLCanvasElement) {
   pen = canvas.get_context("2d") else return
   var last_frame = await Window.next_frame()
+  follow_leaps()
   loop {
     paint_frame(canvas, pen)
     frame = await Window.next_frame()
+    follow_leaps()
     seconds = min(frame - last_frame, game.longest_frame_ms) / 1000.0
     steps = (seconds / longest_step).ceil().to_int_clamped(1, 10)
     for _ in 0..steps { advance(seconds / F64(steps)) }
@@ -33,8 +36,18 @@ fn animate(canvas: HTMLCanvasElement) {
   }
 }
 
+fn wants_calm() -> Bool { Window.matches_media("(prefers-reduced-motion: reduce)") }
+
+// A voyage that's taken up is shown as it stands, without acting out all its spills again.
+fn follow_leaps() {
+  if @leaps_seen == game.leaps { return }
+  @leaps_seen = game.leaps
+  is_new = current.voyage.ship.week == 0
+  @scene = if is_new { Scene() } else { Scene.settled(current.voyage, is_calm: wants_calm()) }
+}
+
 fn advance(seconds: F64) {
-  is_calm = Window.matches_media("(prefers-reduced-motion: reduce)")
+  is_calm = wants_calm()
   if game.phase != :paused { @scene.advance(current.voyage, game.now, seconds, is_calm) }
 
   share = if preferences.is_villagers_view { 1.0 } else if is_calm { 0.0 } else { usual_roll }

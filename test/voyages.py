@@ -1,0 +1,77 @@
+#!/usr/bin/env python3
+"""Flies whole voyages to the week, with reloads, which would take a page test minutes."""
+import sys
+
+sys.dont_write_bytecode = True
+from support.chromium import open_page, serve_site
+from support.playing import expect, shown
+
+# Frames come only when `fly` asks for them, and nothing is painted.
+PILOT = """
+{
+  HTMLCanvasElement.prototype.getContext = () => null;
+  let time = 0, waiting = [];
+  window.requestAnimationFrame = then => waiting.push(then);
+  const settle = () => scheduler.postTask(() => {});
+  const frame = async weeks => {
+    time += 70 * weeks;
+    waiting.splice(0).forEach(then => then(time));
+    await settle();
+  };
+
+  const space = async isDown => {
+    const event = new KeyboardEvent(isDown ? 'keydown' : 'keyup', {key: ' ', bubbles: true});
+    document.querySelector('main').dispatchEvent(event);
+    await settle();
+    await frame(0);
+  };
+
+  // `plan` is how many weeks to hold, then to rest, and so on. It stops at the ending, or in `year`.
+  window.fly = async (plan, year) => {
+    const isDone = () => !document.querySelector('#burn') || date.textContent.endsWith(` ${year}`);
+    for (let [index, weeks] of plan.entries()) {
+      if (isDone()) return;
+      await space(index % 2 == 0);
+      for (; weeks > 0 && !isDone(); weeks -= 3) await frame(Math.min(weeks, 3));
+    }
+  };
+}
+"""
+
+STEADY_YEAR = [23, 16, 8, 5]
+
+
+def fly(tab, plan, year=0):
+    tab.call("Runtime.evaluate", expression=f"fly({plan}, {year})", awaitPromise=True)
+
+
+def all_shown(tab, selector):
+    return tab.evaluate(f"[...document.querySelectorAll('{selector}')].map(it => it.textContent)")
+
+
+def click(tab, words):
+    button = f"[...document.querySelectorAll('button')].find(it => it.textContent == '{words}')"
+    tab.wait_until(f"{button}?.disabled === false", f"{words} can't be pressed.")
+    tab.evaluate(f"{button}.click()")
+
+
+def reload_in(tab, date):
+    tab.visit(address)
+    expect(all_shown(tab, ".paused h2, #date"), [date, "Paused"], "After a reload")
+
+
+address = serve_site()
+with open_page(address, PILOT) as tab:
+    fly(tab, 100 * STEADY_YEAR)
+    unbroken = all_shown(tab, ".chronicle li, .arrival h2, .gauges dd")
+
+    click(tab, "Fly this village again")
+    fly(tab, 12 * STEADY_YEAR + [20])
+    reload_in(tab, "Summer, Year 13")
+    fly(tab, [3, 16, 8, 5] + 26 * STEADY_YEAR + [23, 16])
+    reload_in(tab, "Autumn, Year 40")
+    fly(tab, [8, 5] + 20 * STEADY_YEAR, year=60)
+    reload_in(tab, shown(tab, "#date").split(",")[0] + ", Year 60")
+    fly(tab, 100 * STEADY_YEAR)
+    expect(all_shown(tab, ".chronicle li, .arrival h2, .gauges dd"), unbroken, "After three reloads")
+    expect(shown(tab, ".arrival h2"), "Home at last, in Year 78", "At the end")
