@@ -14,7 +14,7 @@ import ./views/notice { Notice }
 import ./views/toolbar { Toolbar }
 
 // A voyage that's under way is never thrown away unless the player has said yes.
-claim before game.abandon() { dialog.confirm returned true }
+claim before game.abandon(_) { dialog.confirm returned true }
 claim never uses current.begin_anew except [game.abandon, game.fly_again]
 
 task begin { game.open() }

@@ -31,7 +31,7 @@ pub fn begin_anew(village: VillageNumber?) {
 
 // Takes up a voyage that was kept. Returns false if it's this one, but isn't a way on from here.
 pub fn take_up(flight: Flight) -> Bool {
-  if flight.id != @id {
+  if flight.id != @id or flight.village != @voyage.number {
     @voyage = flight.replay()
     @id = flight.id
     return true

@@ -1,4 +1,5 @@
 // The game that's being played: its clock, and whatever is holding the button down.
+import storage
 import ./current
 import ./keeping
 import ./rules/village_number { VillageNumber }
@@ -72,7 +73,7 @@ pub fn toggle_pause() {
 }
 
 // Gives up a voyage, which app.stet only allows once the player has agreed.
-pub fn abandon() { start_over(none) }
+pub fn abandon(village: VillageNumber?) { start_over(village) }
 
 pub fn fly_again(village: VillageNumber?) {
   claim if old current.voyage.ship.is_under_way() { current.voyage == old current.voyage }
@@ -90,6 +91,21 @@ fn start_over(village: VillageNumber?) {
 // Takes up the voyage that was kept, or else keeps the new one.
 pub fn open() {
   if keeping.look() == :taken_up { come_to_rest() } else { keeping.keep() }
+}
+
+// Stops at wherever another tab has left the voyage. A tab that was frozen has heard nothing, so
+// this also comes before each week, and before starting over.
+pub fn catch_up() {
+  if keeping.look() == :taken_up { come_to_rest() }
+}
+
+live other_tabs = storage.watch(keeping.storage_key, on.outside_change: catch_up())
+
+task catch_up_on_return {
+  loop {
+    await Window.wait_for(["focus", "visibilitychange", "pageshow"])
+    catch_up()
+  }
 }
 
 // A voyage that's new to this tab is stopped, with the button let go.
@@ -120,6 +136,7 @@ task fly {
 
 fn pass_time(weeks: F64) {
   @week_part += weeks
+  if @week_part >= 1.0 { catch_up() }
   while @week_part >= 1.0 and @phase == :flying {
     @week_part -= 1.0
     current.pass_week(@is_held or @has_fresh_press)

@@ -1,7 +1,8 @@
-import test_tabs { css, open_blank_tab, open_tab, wait }
+import random
+import test_tabs { BrowserTab, css, open_blank_tab, open_tab, wait }
 import ./playing { expect_paused_at, fuel, gauges, open_with, shown, start_burning, wait_weeks }
 import ./rules/chronicle { lines_of }
-import ./rules/voyage { flown_steadily, played }
+import ./rules/voyage { Voyage, flown_steadily, played }
 import ./views/picture { color, lamplight }
 
 with test_tabs
@@ -70,4 +71,97 @@ test "an ended voyage comes back as its ending" {
     expect gauges(tab)[3..] == ["2,030", "120"]
     expect tab.texts(css(".chronicle li:not(:last-child)")) == stories
   }
+}
+
+test "two tabs take turns with the one voyage" {
+  first = open_tab("/")
+  start_burning(first, 6)
+  first.hide()
+  second = open_tab("/")
+  expect_paused_at(second, 12, 32_948)
+  start_burning(second, 5)
+  second.hide()
+  first.show()
+  expect_paused_at(first, 17, 32_873)
+  expect shown(first, "#spills") == "1"
+
+  first.close()
+  second.show()
+  second.reload()
+  expect_paused_at(second, 17, 32_873)
+  expect shown(second, "#spills") == "1"
+}
+
+test "a tab shows the ending, and then the new village, that another came to" {
+  first = open_with(played(4021, 1948, _ => false))
+  second = open_tab("/")
+  second.press("p")
+  wait(2s)
+  expect shown(first, ".arrival h2") == "We flew past in Year 38, at 40.0 km/s"
+  second.click("New village")
+  expect shown(first, ".welcome .village") == shown(second, ".welcome .village")
+}
+
+test "when two tabs fly at once, one gives way, and no fuel comes back" {
+  set_time_limit(3m)
+  tabs = [open_tab("/"), open_tab("/")]
+  for tab in tabs { tab.set_frame_rate(20) }
+  var rng = random.new(1), least = 33_000
+  for _ in 0..30 {
+    for tab in tabs {
+      if rng.chance(0.7) {
+        tab.press(if rng.chance(0.5) { "space" } else { "p" })
+      }
+    }
+
+    wait(1ms * rng.between(10, 200))
+    expect gauges(tabs[0]) == gauges(tabs[1]) and fuel(tabs[0]) <= least
+    least = fuel(tabs[0])
+  }
+
+  expect least < 32_950
+}
+
+// Has another tab keep a voyage, while this one is frozen and hears nothing.
+fn keep_unheard(tab: BrowserTab, id: Str, voyage: Voyage) {
+  tab.store(:local, storage_key, Flight.of(id, voyage).write(), is_heard: false)
+}
+
+test "a tab that heard nothing catches up when it's returned to, or tries to fly" {
+  tab = open_with(played(4021, 6, _ => true))
+  keep_unheard(tab, "kept", played(4021, 11, _ => true))
+  if each(true, false) {
+    tab.hide()
+    tab.show()
+  } else {
+    tab.press("p")
+  }
+
+  expect_paused_at(tab, 17, 32_873)
+}
+
+test "an earlier week of the voyage is never taken up, nor another way of flying it" {
+  tab = open_with(played(4021, 6, _ => true))
+  other = if each(true, false) { played(4021, 3, _ => true) } else { played(4021, 9, _ => false) }
+  tab.store(:local, storage_key, Flight.of("kept", other).write())
+  expect_paused_at(tab, 12, 32_948)
+}
+
+test "an old ending's buttons don't throw away a voyage that another tab has begun" {
+  tab = open_with(played(7, 5200, _ => false))
+  wait(1s)
+  keep_unheard(tab, "next", played(4021, 6, _ => true))
+  tab.click(each("New village", "Fly this village again", "Start over"))
+  tab.click("Cancel")
+  expect_paused_at(tab, 12, 32_948)
+}
+
+test "a yes doesn't throw away a voyage that began after the question" {
+  tab = open_with(played(7, 3, _ => true))
+  tab.click("Start over")
+  keep_unheard(tab, "next", played(4021, 6, _ => true))
+  tab.click("Abandon it")
+  wait(1s)
+  tab.click("Cancel")
+  expect_paused_at(tab, 12, 32_948)
 }

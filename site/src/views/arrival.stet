@@ -2,12 +2,12 @@
 import icons { Icon }
 import storage
 import ../current
-import ../game
 import ../postcard
 import ../rules/ending { headline, skyline_summary, verdict }
 import ../rules/ship { Fate }
 import ../rules/spills { Hazard }
 import ../rules/village_number { village_name }
+import ../starting
 import ./records { icon_of }
 
 const no_record: Int? = none
@@ -51,10 +51,10 @@ pub view Arrival(fate: Fate) {
       </ul>
     </div>
     <div class="next">
-      <button class="primary" disabled={not @is_ready} on.click={game.fly_again(none)}>
+      <button class="primary" disabled={not @is_ready} on.click={starting.start(none)}>
         "New village"
       </button>
-      <button disabled={not @is_ready} on.click={game.fly_again(current.voyage.number)}>
+      <button disabled={not @is_ready} on.click={starting.start(current.voyage.number)}>
         "Fly this village again"
       </button>
       <button disabled={not @is_ready} on.click={postcard.download(current.voyage, fate)}>

@@ -1,24 +1,9 @@
 // The buttons beside the title.
 import icons { Icon }
-import widgets/dialog
 import ../sound
 import ../game
 import ../preferences
-
-action ask_to_start_over() {
-  skip if running
-
-  if game.phase == :ended { return game.fly_again(none) }
-
-  game.pause()
-  is_agreed = await dialog.confirm(
-    "Abandon this voyage?",
-    detail: "This village and its chronicle will be lost.",
-    accept: "Abandon it",
-    is_destructive: true,
-  )
-  if is_agreed { game.abandon() }
-}
+import ../starting
 
 pub view Toolbar() {
   <div class="tools">
@@ -45,7 +30,7 @@ pub view Toolbar() {
       name="Start over"
       icon={icons.rotate_ccw}
       disabled={game.phase == :waiting}
-      on.click={ask_to_start_over()}
+      on.click={starting.start(none)}
     />
   </div>
 }
