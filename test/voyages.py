@@ -75,3 +75,25 @@ with open_page(address, PILOT) as tab:
     fly(tab, 100 * STEADY_YEAR)
     expect(all_shown(tab, ".chronicle li, .arrival h2, .gauges dd"), unbroken, "After three reloads")
     expect(shown(tab, ".arrival h2"), "Home at last, in Year 78", "At the end")
+
+# A page test can fill its storage, but can't have the browser refuse even to read it.
+REFUSE_STORAGE = """
+for (const name of ['localStorage', 'sessionStorage', 'indexedDB']) {
+  Object.defineProperty(window, name, {get() { throw new DOMException('No.', 'SecurityError') }});
+}
+"""
+
+with open_page(address, PILOT + REFUSE_STORAGE) as tab:
+    fly(tab, [6])
+    expect(all_shown(tab, "#tilt, #fuel"), ["12°", "32,948"], "With no storage")
+    expect(shown(tab, ".unkept"), "This voyage won't be kept.", "With no storage")
+
+with open_page(address, PILOT) as tab:
+    fly(tab, [6])
+    tab.evaluate("""
+      for (let size = 1 << 22; size >= 1; size >>= 1) {
+        try { localStorage.filler = (localStorage.filler ?? '') + 'x'.repeat(size) } catch {}
+      }
+    """)
+    fly(tab, [17, 16, 8, 5] + 11 * STEADY_YEAR + [20])
+    reload_in(tab, "Summer, Year 13")

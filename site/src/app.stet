@@ -1,5 +1,6 @@
 // The page's layout, and the keys that work anywhere on it.
 import widgets/dialog
+import widgets/toasts
 import widgets/tooltips
 import ./current
 import ./game
@@ -66,6 +67,7 @@ view Page() {
       <Records/>
     </aside>
     <dialog.ConfirmDialog/>
+    <toasts.ToastList/>
     <tooltips.Tooltips/>
   </main>
 }

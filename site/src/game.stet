@@ -1,5 +1,6 @@
 // The game that's being played: its clock, and whatever is holding the button down.
 import storage
+import widgets/toasts
 import ./current
 import ./keeping
 import ./rules/village_number { VillageNumber }
@@ -90,7 +91,11 @@ fn start_over(village: VillageNumber?) {
 
 // Takes up the voyage that was kept, or else keeps the new one.
 pub fn open() {
-  if keeping.look() == :taken_up { come_to_rest() } else { keeping.keep() }
+  finding = keeping.look()
+  if finding == :taken_up { come_to_rest() } else { keeping.keep() }
+  if finding == :damaged {
+    toasts.show("Your voyage couldn't be read, so this is a new one.", kind: :warning, duration: 0s)
+  }
 }
 
 // Stops at wherever another tab has left the voyage. A tab that was frozen has heard nothing, so

@@ -165,3 +165,68 @@ test "a yes doesn't throw away a voyage that began after the question" {
   tab.click("Cancel")
   expect_paused_at(tab, 12, 32_948)
 }
+
+const unkept = "This voyage won't be kept."
+const unread = "Your voyage couldn't be read, so this is a new one."
+
+test "a voyage that can't be read gives way to a new one, and the page says so once" {
+  tab = open_with(played(4021, 6, _ => true))
+  expect not tab.is_visible(unread)
+  text = tab.stored(:local, storage_key) else ""
+  tab.store(:local, storage_key, each("", "\{}", text[..2000], text.replace("xxx", "x--")))
+  tab.reload()
+  expect tab.is_visible(css(".welcome")) and fuel(tab) == 33_000
+  expect tab.is_visible(unread) and not tab.is_visible(unkept)
+  tab.reload()
+  expect tab.is_visible(css(".welcome")) and not tab.is_visible(unread)
+}
+
+test "a browser that keeps nothing still plays, and the page says so until it does" {
+  tab = open_blank_tab()
+  tab.set_storage_full(true)
+  tab.visit("/")
+  expect tab.is_visible(unkept)
+  start_burning(tab, 6)
+  expect shown(tab, "#tilt") == "12°" and fuel(tab) == 32_948 and tab.is_visible(unkept)
+
+  tab.set_storage_full(false)
+  wait_weeks(5)
+  expect not tab.is_visible(unkept)
+  tab.reload()
+  expect_paused_at(tab, 17, 32_873)
+}
+
+test "once keeping has failed, a reload doesn't go back to the last week that was kept" {
+  tab = open_with(played(4021, 6, _ => true))
+  tab.set_storage_full(true)
+  start_burning(tab, 5)
+  expect tab.is_visible(unkept) and fuel(tab) == 32_873
+  tab.reload()
+  expect shown(tab, ".welcome .village") != "Village 4021"
+}
+
+test "when storage is cleared, no open tab loses a voyage that's under way" {
+  first = open_with(played(4021, 6, _ => true))
+  first.store(:local, storage_key, none)
+  second = open_tab("/")
+  expect_paused_at(first, 12, 32_948)
+  expect first.is_visible(unkept) and second.is_visible(css(".welcome"))
+
+  // Whichever flies first is kept.
+  is_displaced = each(true, false)
+  if is_displaced {
+    start_burning(second, 3)
+    second.press("p")
+  }
+
+  start_burning(first, 5)
+  first.press("p")
+  second.reload()
+  expect_paused_at(first, 17, 32_873)
+  expect first.is_visible(unkept) == is_displaced
+  if is_displaced {
+    expect_paused_at(second, 6, 32_978)
+  } else {
+    expect_paused_at(second, 17, 32_873)
+  }
+}

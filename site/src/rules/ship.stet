@@ -62,6 +62,9 @@ pub fn Ship.is_under_way(self) -> Bool {
   @fate() is none
 }
 
+// Whether there's anything to lose by starting over.
+pub fn Ship.is_in_mid_flight(self) -> Bool { @week > 0 and @is_under_way() }
+
 // The week that was flown last, which is the one that the page shows.
 pub fn Ship.latest_week(self) -> Int { max(@week - 1, 0) }
 

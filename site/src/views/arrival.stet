@@ -13,7 +13,7 @@ import ./records { icon_of }
 const no_record: Int? = none
 
 // The fewest spills on any voyage that reached orbit.
-live best = storage.slot("fewest-spills", no_record)
+live best = storage.slot("fewest-spills", no_record, shows_notice: false)
 
 fn tally(hazard: Hazard) -> Text {
   count = current.voyage.spills_of(hazard)

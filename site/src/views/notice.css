@@ -29,3 +29,18 @@ p { margin: 0.4em 0 0 }
 @container (max-height: 10rem) {
   .welcome { inset: 0.25rem 0.25rem auto; padding: 0.3em 0.6em; line-height: 1.2 }
 }
+
+.tag {
+  position: absolute;
+  bottom: 0;
+  left: 0;
+  margin: 0;
+  padding: 0.1em 0.9em;
+  border-top-right-radius: 0.6em;
+  color: #33150a;
+  font-size: clamp(0.75rem, 1.6cqw, 0.95rem);
+  font-weight: 600;
+  pointer-events: none;
+}
+
+.unkept { background: var(--bad) }

@@ -1,6 +1,7 @@
 // The words in the village's sky, while the clock is stopped.
 import ../current
 import ../game
+import ../keeping
 import ../rules/ship { lamp_years }
 import ../rules/village_number { village_name }
 
@@ -26,4 +27,6 @@ pub view Notice() {
       <p>"Press P, or fire the engine, to go on."</p>
     </div>
   }
+
+  if not keeping.is_kept { <p class="tag unkept" role="alert">"This voyage won't be kept."</p> }
 }
