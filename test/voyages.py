@@ -61,7 +61,7 @@ def reload_in(tab, date):
 
 
 address = serve_site()
-with open_page(address, PILOT) as tab:
+with open_page(address + "?village=4021", PILOT) as tab:
     fly(tab, 100 * STEADY_YEAR)
     unbroken = all_shown(tab, ".chronicle li, .arrival h2, .gauges dd")
 
@@ -75,6 +75,13 @@ with open_page(address, PILOT) as tab:
     fly(tab, 100 * STEADY_YEAR)
     expect(all_shown(tab, ".chronicle li, .arrival h2, .gauges dd"), unbroken, "After three reloads")
     expect(shown(tab, ".arrival h2"), "Home at last, in Year 78", "At the end")
+    expect(shown(tab, "#verdict").split(". ")[1], "Of 43 houses, Colm's leans most, at 12.0°.", "At the end")
+
+    # A page test's browser always agrees to copy.
+    tab.evaluate("navigator.clipboard.writeText = () => Promise.reject(); document.execCommand = () => false")
+    click(tab, "Copy link")
+    tab.wait_until("!!document.querySelector('#link')", "A link that can't be copied isn't shown.")
+    expect(tab.evaluate("getSelection().toString()"), address + "?village=4021", "Selected")
 
 # A page test can fill its storage, but can't have the browser refuse even to read it.
 REFUSE_STORAGE = """

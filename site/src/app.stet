@@ -4,6 +4,7 @@ import widgets/toasts
 import widgets/tooltips
 import ./current
 import ./game
+import ./links
 import ./views/almanac { Almanac }
 import ./views/arrival { Arrival }
 import ./views/burn_button { BurnButton }
@@ -18,7 +19,10 @@ import ./views/toolbar { Toolbar }
 claim before game.abandon(_) { dialog.confirm returned true }
 claim never uses current.begin_anew except [game.abandon, game.fly_again]
 
-task begin { game.open() }
+task begin {
+  game.open()
+  links.follow()
+}
 
 // Whether the latest press of Space was the engine's. It can outlast the voyage, or a reload.
 var is_space_taken = true
@@ -55,7 +59,7 @@ view Page() {
       <Notice/>
     </section>
     if current.voyage.ship.fate() is some(fate) {
-      <Arrival fate={fate}/>
+      <Arrival key={current.id} fate={fate}/>
     } else {
       <section class="console" aria-label="The engine">
         <BurnButton/>

@@ -77,10 +77,14 @@ pub fn toggle_pause() {
 pub fn abandon(village: VillageNumber?) { start_over(village) }
 
 pub fn fly_again(village: VillageNumber?) {
-  claim if old current.voyage.ship.is_under_way() { current.voyage == old current.voyage }
-  claim if not old current.voyage.ship.is_under_way() { current.voyage.presses.is_empty() }
+  spec ship = old current.voyage.ship
+  claim if ship.week > 0 and ship.is_under_way() {
+    current.voyage == old current.voyage
+  } else {
+    current.voyage.presses.is_empty() and (village is none or current.voyage.number == village)
+  }
 
-  if not current.voyage.ship.is_under_way() { start_over(village) }
+  if not current.voyage.ship.is_in_mid_flight() { start_over(village) }
 }
 
 fn start_over(village: VillageNumber?) {

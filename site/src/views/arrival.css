@@ -23,3 +23,6 @@ ul { display: flex; flex-wrap: wrap; gap: 0.2rem 1.3rem; margin: 0; padding: 0; 
 li { display: flex; align-items: center; gap: 0.4rem; margin: 0; color: var(--dim) }
 
 .next { display: grid; flex: 1 0 10rem; gap: 0.4rem; text-align: center }
+
+.uncopied { flex: 1 1 100%; margin: 0; color: var(--dim); font: 0.85rem var(--font-sans) }
+#link { color: var(--cream); overflow-wrap: anywhere; user-select: all }

@@ -1,7 +1,10 @@
 // What takes the engine's place when the voyage is over.
+import browser
 import icons { Icon }
 import storage
+import widgets/toasts
 import ../current
+import ../links
 import ../postcard
 import ../rules/ending { headline, skyline_summary, verdict }
 import ../rules/ship { Fate }
@@ -27,6 +30,18 @@ fn tally(hazard: Hazard) -> Text {
 
 pub view Arrival(fate: Fate) {
   var is_ready = false
+
+  // The link, if the browser wouldn't copy it.
+  var uncopied: Text? = none
+
+  action copy_link() {
+    skip if running
+
+    link = links.link_to(current.voyage.number)
+    is_copied = await Clipboard.write(link)
+    @uncopied = if is_copied { none } else { link }
+    if is_copied { toasts.show("Link copied.", kind: :success) }
+  }
 
   // On a phone, "New village" appears under a thumb that may still be tapping the engine.
   task wait_for_thumb {
@@ -57,6 +72,7 @@ pub view Arrival(fate: Fate) {
       <button disabled={not @is_ready} on.click={starting.start(current.voyage.number)}>
         "Fly this village again"
       </button>
+      <button disabled={not @is_ready} on.click={copy_link()}>"Copy link"</button>
       <button disabled={not @is_ready} on.click={postcard.download(current.voyage, fate)}>
         "Save a postcard"
       </button>
@@ -64,5 +80,11 @@ pub view Arrival(fate: Fate) {
         <small id="best">"Best arrival: {fewest.with_noun("spill", "spills")}"</small>
       }
     </div>
+    if @uncopied is some(link) {
+      <p class="uncopied" role="alert">
+        "Copy this link: "
+        <span id="link" on.mount={document.get_selection()?.select_all_children(element)}>{link}</span>
+      </p>
+    }
   </section>
 }
