@@ -55,6 +55,11 @@ def click(tab, words):
     tab.evaluate(f"{button}.click()")
 
 
+def logbook(tab):
+    click(tab, "Logbook")
+    return all_shown(tab, ".logbook li")
+
+
 def reload_in(tab, date):
     tab.visit(address)
     expect(all_shown(tab, ".paused h2, #date"), [date, "Paused"], "After a reload")
@@ -82,6 +87,32 @@ with open_page(address + "?village=4021", PILOT) as tab:
     click(tab, "Copy link")
     tab.wait_until("!!document.querySelector('#link')", "A link that can't be copied isn't shown.")
     expect(tab.evaluate("getSelection().toString()"), address + "?village=4021", "Selected")
+
+ARRIVED = "Village 4021, 120 spills BestHome at last, in Year 78"
+
+with open_page(address + "?village=4021", PILOT) as tab:
+    fly(tab, 100 * STEADY_YEAR)
+    click(tab, "Fly this village again")
+    fly(tab, [5200])
+    weddings = [line for line in all_shown(tab, ".chronicle p") if " married " in line]
+    expect(weddings[-1].startswith("Milo, ") and "married Suki" in weddings[-1], True, "For Milo")
+    expect(logbook(tab), ["Village 4021, 119 spills The lamp went out in Year 100", ARRIVED], "Listed")
+
+with open_page(address + "?village=4021", PILOT + "localStorage['fewest-spills'] ??= '30'") as tab:
+    fly(tab, 100 * STEADY_YEAR)
+    tab.visit(address + "?village=7")
+    fly(tab, 100 * STEADY_YEAR)
+    expect(logbook(tab), ["Village 7, 120 spills Home at last, in Year 78", ARRIVED], "After a tie")
+    for village in range(20):
+        tab.visit(f"{address}?village={village % 2}")
+        fly(tab, [1, 5200])
+
+    tab.visit(address)
+    flybys = [f"Village {village}, 0 spills We flew past in Year 38, at 40.0 km/s" for village in 10 * [1, 0]]
+    expect(logbook(tab), flybys + [ARRIVED], "After 22 voyages")
+    expect(shown(tab, "#best"), "Best arrival: 30 spills", "After 22 voyages")
+    stored = tab.evaluate("Object.keys(localStorage).filter(key => key.startsWith('logbook/')).length")
+    expect(stored, 21, "For the count of entries in storage")
 
 # A page test can fill its storage, but can't have the browser refuse even to read it.
 REFUSE_STORAGE = """

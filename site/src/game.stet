@@ -3,6 +3,7 @@ import storage
 import widgets/toasts
 import ./current
 import ./keeping
+import ./logbook
 import ./rules/village_number { VillageNumber }
 
 const week_ms = 70.0
@@ -97,6 +98,7 @@ fn start_over(village: VillageNumber?) {
 pub fn open() {
   finding = keeping.look()
   if finding == :taken_up { come_to_rest() } else { keeping.keep() }
+  logbook.bring_up_to_date()
   if finding == :damaged {
     toasts.show("Your voyage couldn't be read, so this is a new one.", kind: :warning, duration: 0s)
   }
@@ -114,6 +116,7 @@ task catch_up_on_return {
   loop {
     await Window.wait_for(["focus", "visibilitychange", "pageshow"])
     catch_up()
+    logbook.read_again()
   }
 }
 
@@ -151,7 +154,10 @@ fn pass_time(weeks: F64) {
     current.pass_week(@is_held or @has_fresh_press)
     @has_fresh_press = false
     keeping.keep()
-    if not current.voyage.ship.is_under_way() { stop(:ended) }
+    if not current.voyage.ship.is_under_way() {
+      stop(:ended)
+      logbook.bring_up_to_date()
+    }
   }
 }
 

@@ -30,14 +30,14 @@ pub fn download(voyage: Voyage, fate: Fate) {
 
 fn draw_caption(pen: Pen, voyage: Voyage, fate: Fate) {
   // No test can read the words back from the pixels.
-  claim write(text: headline(voyage, fate)) called
+  claim write(text: headline(voyage.ship, fate)) called
   claim write(text: small_print(voyage)) called
   claim write(text: village_name(voyage.number)) called
 
   box(pen, "#f6ecd6", 0.0, picture_height, F64(width), F64(height) - picture_height)
   pen.fill_style = "#33150a"
   pen.font = "bold 50px Georgia, serif"
-  write(pen, headline(voyage, fate), 50, picture_height + 72.0)
+  write(pen, headline(voyage.ship, fate), 50, picture_height + 72.0)
   pen.font = "italic 30px Georgia, serif"
   write(pen, small_print(voyage), 50, picture_height + 122.0)
   pen.text_align = :right

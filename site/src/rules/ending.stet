@@ -1,14 +1,14 @@
 // How a finished voyage is summed up.
 import ./calendar { year_of }
-import ./ship { Fate, speed_text }
+import ./ship { Fate, Ship, speed_text }
 import ./village { degrees_text }
 import ./voyage { Voyage }
 
-pub fn headline(voyage: Voyage, fate: Fate) -> Text {
-  year = year_of(voyage.ship.latest_week())
+pub fn headline(ship: Ship, fate: Fate) -> Text {
+  year = year_of(ship.latest_week())
   match fate {
     :orbit => "Home at last, in Year {year}"
-    :flyby => "We flew past in Year {year}, at {speed_text(voyage.ship.speed)}"
+    :flyby => "We flew past in Year {year}, at {speed_text(ship.speed)}"
     :dark => "The lamp went out in Year {year}"
   }
 }

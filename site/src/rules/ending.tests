@@ -17,7 +17,7 @@ test "so is one who left too little to light the engine again" {
 
 test "a voyage that slowed too soon ends with the lamp, and names its steepest house" {
   voyage = played(1, 5200, _ => true)
-  expect headline(voyage, :dark) == "The lamp went out in Year 100"
+  expect headline(voyage.ship, :dark) == "The lamp went out in Year 100"
 
   steepest = voyage.village.houses.sorted_by(house => -house.lean)[0]
   lean = (F64(steepest.lean) / 10.0).to_fixed(1)

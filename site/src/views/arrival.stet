@@ -1,10 +1,10 @@
 // What takes the engine's place when the voyage is over.
 import browser
 import icons { Icon }
-import storage
 import widgets/toasts
 import ../current
 import ../links
+import ../logbook
 import ../postcard
 import ../rules/ending { headline, skyline_summary, verdict }
 import ../rules/ship { Fate }
@@ -12,11 +12,6 @@ import ../rules/spills { Hazard }
 import ../rules/village_number { village_name }
 import ../starting
 import ./records { icon_of }
-
-const no_record: Int? = none
-
-// The fewest spills on any voyage that reached orbit.
-live best = storage.slot("fewest-spills", no_record, shows_notice: false)
 
 fn tally(hazard: Hazard) -> Text {
   count = current.voyage.spills_of(hazard)
@@ -49,17 +44,11 @@ pub view Arrival(fate: Fate) {
     @is_ready = true
   }
 
-  task keep_record {
-    if fate != :orbit { return }
-    spills = current.voyage.spill_count()
-    @best.change(fewest => fewest = min(fewest else spills, spills))
-  }
-
   // This takes the focus, or a late tap of Space would press whichever button was last used.
   <section class="arrival {fate.name}" aria-label="The end of the voyage" tabindex="-1" autofocus>
     <div role="alert">
       <b class="village">{village_name(current.voyage.number)}</b>
-      <h2>{headline(current.voyage, fate)}</h2>
+      <h2>{headline(current.voyage.ship, fate)}</h2>
       <p id="verdict">"{verdict(current.voyage, fate)} {skyline_summary(current.voyage)}"</p>
       <ul>
         for hazard in Hazard.all { <li><Icon name={icon_of(hazard)}/>{tally(hazard)}</li> }
@@ -76,7 +65,7 @@ pub view Arrival(fate: Fate) {
       <button disabled={not @is_ready} on.click={postcard.download(current.voyage, fate)}>
         "Save a postcard"
       </button>
-      if @best.value is some(fewest) {
+      if logbook.fewest_spills is some(fewest) {
         <small id="best">"Best arrival: {fewest.with_noun("spill", "spills")}"</small>
       }
     </div>

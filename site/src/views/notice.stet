@@ -2,6 +2,7 @@
 import ../current
 import ../game
 import ../keeping
+import ../logbook
 import ../rules/ship { lamp_years }
 import ../rules/village_number { village_name }
 
@@ -28,5 +29,5 @@ pub view Notice() {
     </div>
   }
 
-  if not keeping.is_kept { <p class="tag unkept" role="alert">"This voyage won't be kept."</p> }
+  if not keeping.is_kept or logbook.has_lost_current { <p class="tag unkept" role="alert">"This voyage won't be kept."</p> }
 }

@@ -1,4 +1,4 @@
-// The village's books: its chronicle, and its register of houses.
+// The village's books: its chronicle and its register of houses, beside the pilot's logbook.
 import fields
 import icons { Icon }
 import extra/data_table
@@ -8,10 +8,12 @@ import ../rules/calendar { year_of }
 import ../rules/chronicle { lines_of }
 import ../rules/spills { Hazard }
 import ../rules/village { degrees_text }
+import ./logbook_list { LogbookList }
 
 table Book  | title: Str {
   chronicle | "Chronicle"
   houses    | "Houses"
+  logbook   | "Logbook"
 }
 
 // The founders' houses have the year 0.
@@ -47,6 +49,7 @@ pub view Records() {
       match @book {
         :chronicle => <Chronicle/>
         :houses => <Register/>
+        :logbook => <LogbookList/>
       }
     </tabs.Panel>
   </section>

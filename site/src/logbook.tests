@@ -1,0 +1,83 @@
+import test_tabs { BrowserTab, css, open_blank_tab, open_tab }
+import ./playing { open_with, shown, wait_weeks }
+import ./rules/flight { Flight }
+import ./rules/voyage { Voyage, flown_steadily, played }
+
+with test_tabs
+
+pub const arrived = "Village 4021, 120 spills Best Home at last, in Year 78"
+pub const went_dark = "Village 4021, 119 spills The lamp went out in Year 100"
+
+pub fn listed(tab: BrowserTab) -> List<Text> {
+  tab.click("Logbook")
+  tab.texts(css(".logbook li"))
+}
+
+// Has the tab fly the last weeks of a voyage whose engine has gone out by then.
+pub fn finish(tab: BrowserTab, id: Str, voyage: Voyage) {
+  nearly = played(voyage.number, voyage.ship.week - 2, it => voyage.presses[it.ship.week])
+  tab.store(:local, "voyage", Flight.of(id, nearly).write())
+  tab.press("p")
+  wait_weeks(4)
+  expect tab.is_visible(css(".arrival"))
+}
+
+// The steady plan in Village 4021, and then a burn throughout.
+pub fn open_with_two_entries() -> BrowserTab {
+  tab = open_tab("/")
+  finish(tab, "steady", flown_steadily(4021))
+  finish(tab, "dark", played(4021, 5200, _ => true))
+  tab
+}
+
+test "an empty logbook says what it's for, and an abandoned voyage leaves it empty" {
+  tab = open_with(played(4021, 6, _ => true))
+  tab.click("Start over")
+  tab.click("Abandon it")
+  expect listed(tab) == []
+  expect shown(tab, ".purpose").starts_with("Each voyage that ends is written here")
+}
+
+test "a voyage is logged once, however many tabs and reloads see its ending" {
+  tabs = [open_tab("/"), open_tab("/")]
+  finish(tabs[0], "steady", flown_steadily(4021))
+  for tab in tabs { expect listed(tab) == [arrived] }
+  for tab in tabs {
+    tab.reload()
+    expect listed(tab) == [arrived] and shown(tab, "#best") == "Best arrival: 120 spills"
+  }
+}
+
+test "the newest entry is first, and only an orbit can be best" {
+  tab = open_with_two_entries()
+  expect listed(tab) == [went_dark, arrived] and shown(tab, "#best") == "Best arrival: 120 spills"
+}
+
+test "a damaged entry is left out, and so is a damaged voyage, but the other entry stays" {
+  tab = open_with_two_entries()
+  tab.visit("/?village=7")
+  tab.press("space")
+  wait_weeks(3)
+  tab.press("p")
+  for key in ["voyage", "logbook/dark"] {
+    tab.store(:local, key, tab.stored(:local, key)?.replace("x", "-"))
+  }
+
+  tab.reload()
+  expect tab.is_visible(css(".welcome")) and tab.has_text(css(".toast"), "couldn't be read")
+  expect listed(tab) == [arrived]
+}
+
+test "an entry that there's no room for is listed for now, and kept once there is" {
+  tab = open_blank_tab()
+  tab.store(:local, "voyage", Flight.of("steady", flown_steadily(4021)).write())
+  tab.set_storage_full(true)
+  tab.visit("/")
+  expect listed(tab) == [arrived] and tab.is_visible("This voyage won't be kept.")
+  expect shown(tab, "#best") == "Best arrival: 120 spills"
+
+  tab.set_storage_full(false)
+  tab.reload()
+  expect listed(tab) == [arrived] and not tab.is_visible("This voyage won't be kept.")
+  expect tab.stored(:local, "logbook/steady") is not none
+}
