@@ -5,6 +5,7 @@ import widgets/tooltips
 import ./current
 import ./game
 import ./links
+import ./on_show
 import ./views/almanac { Almanac }
 import ./views/arrival { Arrival }
 import ./views/burn_button { BurnButton }
@@ -32,7 +33,7 @@ var is_space_taken = true
 fn press_key(event: KeyEvent) {
   if event.key == " " {
     if not event.repeat {
-      @is_space_taken = game.phase != :ended
+      @is_space_taken = on_show.voyage.ship.is_under_way()
       game.hold(:key(event.key))
     }
 
@@ -48,7 +49,7 @@ fn release_key(event: KeyEvent) {
 }
 
 view Page() {
-  <main class="dark" on.keydown={press_key(event)} on.keyup={release_key(event)}>
+  <main id="top" class="dark" on.keydown={press_key(event)} on.keyup={release_key(event)}>
     <header>
       <h1>"The Village Under " <span>"Thrust"</span></h1>
       <Gauges/>
@@ -58,8 +59,8 @@ view Page() {
       <Picture/>
       <Notice/>
     </section>
-    if current.voyage.ship.fate() is some(fate) {
-      <Arrival key={current.id} fate={fate}/>
+    if on_show.voyage.ship.fate() is some(fate) {
+      <Arrival key={(on_show.id, on_show.is_from_logbook)} fate={fate}/>
     } else {
       <section class="console" aria-label="The engine">
         <BurnButton/>

@@ -4,7 +4,9 @@ import widgets/toasts
 import ./current
 import ./keeping
 import ./logbook
+import ./rules/flight { Flight }
 import ./rules/village_number { VillageNumber }
+import ./rules/voyage { Voyage }
 
 const week_ms = 70.0
 
@@ -19,9 +21,14 @@ pub type Phase = waiting | flying | paused | ended
 // The engine burns until the last of these lets go. A bare click is one with no press before it.
 pub type Grip = key(Text) | pointer(Int) | bare_click
 
+pub data Opened { id: Text, voyage: Voyage }
+
 pub var phase = Phase.waiting
 
-// This counts the times that the voyage has changed other than by flying a week here.
+// The logbook's voyage that's being looked at. The clock can't be started meanwhile.
+pub var opened: Opened? = none
+
+// This counts the times that the voyage on show has changed other than by flying a week here.
 pub var leaps = 0
 
 // How much of the latest week has been shown, from 0 to 1.
@@ -36,15 +43,16 @@ pub live is_held_by_click = @grips.has(:bare_click)
 pub live can_burn = current.voyage.ship.can_burn()
 pub live is_hurrying = @phase == :flying and not @can_burn
 
-// The time on show, in weeks.
+// How far the clock has got, in weeks.
 pub live now = max(F64(current.voyage.ship.week - 1) + @week_part, 0.0)
 
 // Pressing the button also starts the voyage, or takes it up again.
 pub fn hold(grip: Grip) {
   // A real press takes over from a bare click, so that the burn ends when the press does.
-  claim if old @phase != :ended { @grips.has(:bare_click) == (grip == :bare_click) }
+  claim if old @phase != :ended and @opened is none { @grips.has(:bare_click) == (grip == :bare_click) }
+  claim if @opened is not none { @phase == old @phase }
 
-  if @phase == :ended { return }
+  if @phase == :ended or @opened is not none { return }
   @phase = :flying
   @has_fresh_press = true
   release(:bare_click)
@@ -71,7 +79,22 @@ pub fn pause() {
 }
 
 pub fn toggle_pause() {
-  if @phase == :paused { @phase = :flying } else { pause() }
+  claim if @opened is not none { @phase != :flying }
+
+  if @phase == :paused and @opened is none { @phase = :flying } else { pause() }
+}
+
+pub fn open_entry(flight: Flight) {
+  claim @phase != :flying and current.voyage == old current.voyage
+
+  pause()
+  @opened = Opened { id: flight.id, voyage: flight.replay() }
+  @leaps += 1
+}
+
+pub fn close_entry() {
+  @opened = none
+  @leaps += 1
 }
 
 // Gives up a voyage, which app.stet only allows once the player has agreed.
@@ -91,6 +114,7 @@ pub fn fly_again(village: VillageNumber?) {
 fn start_over(village: VillageNumber?) {
   current.begin_anew(village)
   keeping.keep()
+  close_entry()
   come_to_rest()
 }
 

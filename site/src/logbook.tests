@@ -66,6 +66,8 @@ test "a damaged entry is left out, and so is a damaged voyage, but the other ent
   tab.reload()
   expect tab.is_visible(css(".welcome")) and tab.has_text(css(".toast"), "couldn't be read")
   expect listed(tab) == [arrived]
+  tab.click(css(".logbook button"))
+  expect shown(tab, ".arrival h2") == "Home at last, in Year 78"
 }
 
 test "an entry that there's no room for is listed for now, and kept once there is" {

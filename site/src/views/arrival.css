@@ -14,7 +14,7 @@
 .arrival > :first-child { flex: 99 1 20rem }
 .orbit { border-color: #c9974c }
 
-.village { color: var(--dim); font-size: 0.85rem }
+.kicker { margin: 0; color: var(--dim); font: 0.85rem var(--font-sans) }
 h2 { margin: 0; color: var(--bad); font: 700 1.8rem / 1.2 var(--font-heading) }
 .orbit h2 { color: #ffd98a }
 p { margin: 0.2rem 0 0.7rem; font: 1.1rem / 1.3 var(--font-heading) }

@@ -1,16 +1,15 @@
 // The arrival forecast, in words and as a chart of speed against the distance flown.
-import ../current
-import ../game
+import ../on_show
 import ../rules/calendar { year_of }
 import ../rules/forecast { Plan, course, course_flown, course_if_let_go }
 import ../rules/outlook { outlook }
 import ../rules/ship { Ship, cruise_speed, orbit_speed, speed_text, whole_distance }
 
-live pace = Plan.same_pace(current.voyage.presses)
-live verdict = outlook(current.voyage.ship, @pace)
-live at_pace = course(current.voyage.ship, @pace)
-live coasting = course_if_let_go(current.voyage.ship)
-live so_far = course_flown(current.voyage)
+live pace = Plan.same_pace(on_show.voyage.presses)
+live verdict = outlook(on_show.voyage.ship, @pace)
+live at_pace = course(on_show.voyage.ship, @pace)
+live coasting = course_if_let_go(on_show.voyage.ship)
+live so_far = course_flown(on_show.voyage)
 
 fn chart_x(distance: Int) -> F64 { 282.0 - 274.0 * F64(distance) / F64(whole_distance) }
 
@@ -34,7 +33,7 @@ fn describe(marks: [Ship]) -> Text {
 
 pub view ForecastPanel() {
   <section class="forecast" class.good={@verdict.is_good} aria-label="Arrival forecast">
-    if game.phase == :ended {
+    if not on_show.voyage.ship.is_under_way() {
       <h2>"The course we flew"</h2>
       <Chart/>
     } else {
@@ -52,7 +51,7 @@ pub view ForecastPanel() {
 }
 
 view Chart() {
-  live ship = current.voyage.ship
+  live ship = on_show.voyage.ship
 
   <svg viewBox="0 0 300 112" role="img" aria-label="The ship's speed along its way to the new sun">
     <line class="goal" x1="8" x2={chart_x(0)} y1={chart_y(orbit_speed)} y2={chart_y(orbit_speed)}/>

@@ -1,7 +1,16 @@
 // The logbook's entries, newest first.
+import ../game
 import ../logbook
 import ../rules/ending { headline }
+import ../rules/flight { Flight }
 import ../rules/village_number { village_name }
+
+fn open(flight: Flight) {
+  game.open_entry(flight)
+
+  // On a phone the logbook is far below the picture.
+  Window.scroll_to("top")
+}
 
 pub view LogbookList() {
   if logbook.entries.is_empty() {
@@ -15,11 +24,17 @@ pub view LogbookList() {
   <ol class="logbook">
     for entry in logbook.entries key entry.flight.id {
       <li>
-        <small>
-          "{village_name(entry.flight.village)}, {entry.spills.with_noun("spill", "spills")} "
-          if entry.flight.id == logbook.best?.flight.id { <b class="best">"Best"</b> }
-        </small>
-        <span class="headline">{headline(entry.ship, entry.fate)}</span>
+        <button
+          class="plain"
+          aria-current={game.opened?.id == entry.flight.id}
+          on.click={open(entry.flight)}
+        >
+          <small>
+            "{village_name(entry.flight.village)}, {entry.spills.with_noun("spill", "spills")} "
+            if entry.flight.id == logbook.best?.flight.id { <b class="best">"Best"</b> }
+          </small>
+          <span class="headline">{headline(entry.ship, entry.fate)}</span>
+        </button>
       </li>
     }
   </ol>

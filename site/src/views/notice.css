@@ -44,3 +44,4 @@ p { margin: 0.4em 0 0 }
 }
 
 .unkept { background: var(--bad) }
+.from-logbook { background: #ffd98a }

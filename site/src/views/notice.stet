@@ -3,11 +3,17 @@ import ../current
 import ../game
 import ../keeping
 import ../logbook
+import ../on_show
 import ../rules/ship { lamp_years }
 import ../rules/village_number { village_name }
 
 pub view Notice() {
   live village = village_name(current.voyage.number)
+
+  if on_show.is_from_logbook {
+    <p class="tag from-logbook">"From the logbook"</p>
+    return
+  }
 
   if game.phase == :waiting {
     <div class="notice welcome">

@@ -1,7 +1,7 @@
 // The canvas, and the loop that paints it.
 import browser
-import ../current
 import ../game
+import ../on_show
 import ../preferences
 import ../rules/calendar { year_of }
 import ../rules/village { House, degrees_text }
@@ -42,13 +42,13 @@ fn wants_calm() -> Bool { Window.matches_media("(prefers-reduced-motion: reduce)
 fn follow_leaps() {
   if @leaps_seen == game.leaps { return }
   @leaps_seen = game.leaps
-  is_new = current.voyage.ship.week == 0
-  @scene = if is_new { Scene() } else { Scene.settled(current.voyage, is_calm: wants_calm()) }
+  is_new = on_show.voyage.ship.week == 0
+  @scene = if is_new { Scene() } else { Scene.settled(on_show.voyage, is_calm: wants_calm()) }
 }
 
 fn advance(seconds: F64) {
   is_calm = wants_calm()
-  if game.phase != :paused { @scene.advance(current.voyage, game.now, seconds, is_calm) }
+  if game.phase != :paused or on_show.is_from_logbook { @scene.advance(on_show.voyage, on_show.now, seconds, is_calm) }
 
   share = if preferences.is_villagers_view { 1.0 } else if is_calm { 0.0 } else { usual_roll }
   @roll = ease(@roll, share * @scene.motion.tilt, 4.0 * seconds)
@@ -71,7 +71,7 @@ fn paint_frame(canvas: HTMLCanvasElement, pen: Pen) {
   pen.save()
   pen.scale(sharpness, sharpness)
   view_from.aim(pen)
-  @scene.draw(pen, current.voyage)
+  @scene.draw(pen, on_show.voyage)
   @pointed_house = outline_pointed_house(pen, view_from)
   pen.restore()
 }
@@ -79,8 +79,8 @@ fn paint_frame(canvas: HTMLCanvasElement, pen: Pen) {
 // This is asked in every frame, since a burn can roll a house out from under a still pointer.
 fn outline_pointed_house(pen: Pen, view_from: Camera) -> House? {
   point = view_from.point_under(try @pointer)
-  village = current.voyage.village
-  index = try houses.house_at(point, village, @scene.motion, not current.voyage.ship.is_under_way())
+  village = on_show.voyage.village
+  index = try houses.house_at(point, village, @scene.motion, not on_show.voyage.ship.is_under_way())
   houses.draw_outline(pen, sites_of(village.houses)[index])
   village.houses[index]
 }
@@ -88,7 +88,7 @@ fn outline_pointed_house(pen: Pen, view_from: Camera) -> House? {
 pub view Picture() {
   <canvas
     role="img"
-    aria-label="A village of {current.voyage.village.houses.size} houses under a starship's dome"
+    aria-label="A village of {on_show.voyage.village.houses.size} houses under a starship's dome"
     on.mount={await animate(element)}
     on.pointermove={@pointer = (event.x, event.y)}
     on.pointerup={@pointer = (event.x, event.y)}

@@ -3,7 +3,7 @@ import fields
 import icons { Icon }
 import extra/data_table
 import widgets/tabs
-import ../current
+import ../on_show
 import ../rules/calendar { year_of }
 import ../rules/chronicle { lines_of }
 import ../rules/spills { Hazard }
@@ -20,8 +20,8 @@ table Book  | title: Str {
 pub data Listing { id: Text, builder: Text, year: Int, lean: Int }
 pub Listing is fields.Fields
 
-live entries = current.voyage.entries
-live houses = current.voyage.village.houses
+live entries = on_show.voyage.entries
+live houses = on_show.voyage.village.houses
 
 pub fn icon_of(hazard: Hazard?) -> icons.Drawing {
   match hazard else return icons.house {

@@ -2,6 +2,7 @@
 import icons { Icon }
 import ../sound
 import ../game
+import ../on_show
 import ../preferences
 import ../starting
 
@@ -23,13 +24,13 @@ pub view Toolbar() {
       name={if game.phase == :paused { "Resume" } else { "Pause" }}
       icon={if game.phase == :paused { icons.play } else { icons.pause }}
       data-tip-keys="P"
-      disabled={game.phase is :waiting | :ended}
+      disabled={game.phase is :waiting | :ended or on_show.is_from_logbook}
       on.click={game.toggle_pause()}
     />
     <Tool
       name="Start over"
       icon={icons.rotate_ccw}
-      disabled={game.phase == :waiting}
+      disabled={game.phase == :waiting or on_show.is_from_logbook}
       on.click={starting.start(none)}
     />
   </div>
