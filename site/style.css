@@ -86,6 +86,9 @@ aside > section { border: 1px solid var(--rule); border-radius: var(--panel-radi
   }
 
   .stage { height: min(68vw, 56dvh) }
+
+  /* A toast lies over the foot of the picture, since the foot of a phone has the button. */
+  .toasts { --toasts-inset: min(68vw, 56dvh) 1rem auto auto }
 }
 
 @media (max-width: 34rem) {
@@ -113,6 +116,10 @@ aside > section { border: 1px solid var(--rule); border-radius: var(--panel-radi
   .stage { height: auto }
   .console { gap: 0.4rem }
   aside { display: contents }
+
+  /* The ending takes what room it needs from the picture, and a toast keeps off its buttons. */
+  main:has(> .arrival) { grid-template-rows: 2.25rem minmax(4rem, 1fr) auto 80dvh; height: calc(180dvh + 1rem) }
+  .toasts { --toasts-inset: 2.9rem 0.5rem auto auto }
 }
 
 @media (min-width: 35rem) and (max-width: 42rem) and (max-height: 36rem) {

@@ -83,6 +83,14 @@ test "the page fits a phone, with the button on its first screen" {
   expect not tab.overflows_horizontally(css("html")) and button.y + button.height <= 640.0
 }
 
+test "on a phone, there's a clear gap between the gauges' labels" {
+  tab = open_tab("/")
+  tab.resize(390, 800)
+  [_, _, _, fuel_label, spills_label] =
+    tab.bounding_boxes(css(".gauges dt")) else panic("there are five gauges")
+  expect spills_label.x - fuel_label.x - fuel_label.width >= 24.0
+}
+
 test "a phone on its side shows the instructions from their first line" {
   tab = open_tab("/")
   tab.resize(844, 390)

@@ -28,6 +28,14 @@ test "a link to the same village carries on, and so does one that names none, wi
   expect not tab.is_visible(note)
 }
 
+test "on a phone, the note doesn't cover the button or the almanac" {
+  tab = open_tab("/?village=abc")
+  for (width, height) in [(360, 640), (390, 800), (844, 390)] {
+    tab.resize(width, height)
+    expect not tab.bounding_box(css(".toast")).overlaps(tab.bounding_box(css(".console")))
+  }
+}
+
 test "a link to another village asks first, and only once" {
   tab = open_with(played(4021, 6, _ => true))
   tab.visit("/?village=7")

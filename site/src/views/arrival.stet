@@ -80,7 +80,9 @@ pub view Arrival(fate: Fate) {
     if @uncopied is some(link) {
       <p class="uncopied" role="alert">
         "Copy this link: "
-        <span id="link" on.mount={document.get_selection()?.select_all_children(element)}>{link}</span>
+        <span id="link" on.mount={document.get_selection()?.select_all_children(element)}>
+          {link}
+        </span>
       </p>
     }
   </section>

@@ -1,6 +1,8 @@
-import test_tabs { becomes_true, css, open_tab }
+import test_tabs { BrowserTab, becomes_true, css, open_tab }
+import ../logbook { finish }
 import ../playing { fuel, shown, start_burning, wait_weeks }
 import ../postcard { color_on, saved_postcard }
+import ../rules/voyage { flown_steadily, played }
 import ./picture { color, lamplight, open_still_tab }
 
 with test_tabs
@@ -143,4 +145,37 @@ test "the welcome, the pause and the ending name the village, which can be flown
   is_same = each(true, false)
   tab.click(if is_same { "Fly this village again" } else { "New village" })
   expect (shown(tab, ".welcome .village") == village) == is_same and fuel(tab) == 33_000
+}
+
+fn expect_ending_in_view(tab: BrowserTab, width: Int, height: Int) {
+  parts = tab.bounding_boxes(css(".arrival :is(h2, p, li, button, small), .gauges, canvas"))
+  for index, box in parts + [tab.bounding_box(css(".arrival"))] {
+    expect 0.0 <= box.x <= F64(width) - box.width and 0.0 <= box.y <= F64(height) - box.height
+    expect index == parts.size or not parts[..index].any(other => other.overlaps(box))
+  }
+
+  expect not tab.overflows_horizontally(css("html, .arrival, .arrival button, .gauges > div"))
+}
+
+test "on a phone, the whole of every ending is in view, and so is one from the logbook" {
+  set_time_limit(5m)
+  (width, height) = each((844, 390), (390, 800), (667, 375))
+  tab = open_tab("/")
+  tab.set_frame_rate(20)
+  tab.resize(width, height)
+  tapped_dry = played(999_999, 5200, it => it.ship.week < 1900 and it.ship.week % 2 == 0)
+  for index, voyage in [flown_steadily(4021), played(4021, 5200, _ => true), tapped_dry] {
+    finish(tab, "{index}", voyage)
+    expect_ending_in_view(tab, width, height)
+  }
+
+  tab.click("Logbook")
+  for row in [2, 3] {
+    tab.click(css(".logbook li:nth-child({row}) button"))
+    expect_ending_in_view(tab, width, height)
+  }
+
+  tab.click("Copy link")
+  toast = tab.bounding_box(css(".toast"))
+  expect not tab.bounding_boxes(css(".arrival button")).any(box => box.overlaps(toast))
 }
