@@ -31,6 +31,18 @@ pub fn begin_anew(village: VillageNumber?) {
 
 // Takes up a voyage that was kept. Returns false if it's this one, but isn't a way on from here.
 pub fn take_up(flight: Flight) -> Bool {
+  claim if flight.id != old @id { result and @voyage == flight.replay() }
+
+  // Whatever the browser holds, it can't take this voyage back.
+  claim if flight.id == old @id and flight.village == old @voyage.number {
+    @voyage.presses.starts_with(old @voyage.presses)
+      and @voyage.ship.fuel <= old @voyage.ship.fuel
+      and @voyage.entries.starts_with(old @voyage.entries)
+      and every index, house in old @voyage.village.houses {
+        @voyage.village.houses.get(index) == house
+      }
+  }
+
   if flight.id != @id or flight.village != @voyage.number {
     @voyage = flight.replay()
     @id = flight.id

@@ -49,7 +49,10 @@ pub live now = max(F64(current.voyage.ship.week - 1) + @week_part, 0.0)
 // Pressing the button also starts the voyage, or takes it up again.
 pub fn hold(grip: Grip) {
   // A real press takes over from a bare click, so that the burn ends when the press does.
-  claim if old @phase != :ended and @opened is none { @grips.has(:bare_click) == (grip == :bare_click) }
+  claim if old @phase != :ended and @opened is none {
+    @grips.has(:bare_click) == (grip == :bare_click)
+  }
+
   claim if @opened is not none { @phase == old @phase }
 
   if @phase == :ended or @opened is not none { return }
@@ -74,6 +77,7 @@ pub fn click_bare() {
 
 pub fn pause() {
   claim if old @phase == :flying { @grips.is_empty() and not @has_fresh_press }
+  claim @phase != :flying
 
   if @phase == :flying { stop(:paused) }
 }
@@ -85,10 +89,10 @@ pub fn toggle_pause() {
 }
 
 pub fn open_entry(flight: Flight) {
-  claim @phase != :flying and current.voyage == old current.voyage
+  claim @phase != :flying
 
-  pause()
   @opened = Opened { id: flight.id, voyage: flight.replay() }
+  pause()
   @leaps += 1
 }
 

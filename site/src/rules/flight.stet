@@ -3,7 +3,7 @@ import json { Json }
 import ./sealed { sealed, unsealed }
 import ./ship { Ship, after_presses, lamp_weeks }
 import ./village_number { VillageNumber }
-import ./voyage { Voyage }
+import ./voyage { Voyage, after_weeks }
 
 // `id` tells a voyage from another that was flown in just the same way. `weeks` has an x for each
 // week when the button was held, and a dash when it wasn't.
@@ -49,11 +49,35 @@ pub fn Flight.ship(self) -> Ship {
 }
 
 pub fn Flight.replay(self) -> Voyage {
+  claim result == after_weeks(Voyage(@village), @presses())
+
   var voyage = Voyage(@village)
   voyage.fly_on(@presses())
   voyage
 }
 
-pub fn Flight.write(self) -> Text { sealed(json.encode(self)) }
+pub fn Flight.write(self) -> Text {
+  claim Flight.read(result) == self
+
+  sealed(json.encode(self))
+}
 
 pub fn Flight.read(text: Str) -> Flight? { json.try_decode<Flight>(try unsealed(text)) }
+
+// However a village is flown, what's kept of it comes back as that very voyage.
+pub proof fn kept_voyage_comes_back(id: Str, village: VillageNumber, presses: [Bool]) {
+  claim if after_weeks(Voyage(village), presses) is some(flown) {
+    Flight.read(Flight.of(id, flown).write()) is some(kept) and kept.replay() == flown
+  }
+
+  own_presses_fly_it_again(Voyage(village), presses)
+}
+
+proof fn own_presses_fly_it_again(start: Voyage, presses: [Bool]) {
+  require start.presses.is_empty()
+  claim if after_weeks(start, presses) is some(flown) {
+    flown.number == start.number and after_weeks(start, flown.presses) == flown
+  }
+
+  if presses.size > 0 { own_presses_fly_it_again(start, presses[..presses.size - 1]) }
+}

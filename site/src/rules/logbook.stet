@@ -22,6 +22,7 @@ pub fn Logged.after(book: [Logged], id: Str, voyage: Voyage) -> Logged? {
     entry.flight == Flight.of(id, voyage)
       and entry.spills == voyage.spill_count()
       and entry.ship == voyage.ship
+      and entry.ship == entry.flight.ship()
       and entry.fate == voyage.ship.fate()
       and every old_one in book { old_one.place < entry.place }
   }
@@ -39,6 +40,8 @@ pub fn Logged.after(book: [Logged], id: Str, voyage: Voyage) -> Logged? {
 }
 
 pub fn Logged.write(self) -> Text {
+  claim if @ship == @flight.ship() and @fate == @ship.fate() { Logged.read(result) == self }
+
   sealed(json.encode(Written { place: @place, flight: @flight, spills: @spills }))
 }
 
@@ -64,6 +67,18 @@ pub fn best_of(book: [Logged]) -> Logged? {
 
 // The latest 20 and the best, newest first.
 pub fn worth_keeping(book: [Logged]) -> List<Logged> {
+  claim result.size <= 21 and every entry in result { book.has(entry) }
+  claim every later in 1..result.size { result[later - 1].place >= result[later].place }
+
+  // An entry only goes once 20 are kept that are as new, and the best never does.
+  claim every entry in book {
+    result.has(entry)
+      or (result.size >= 20 and every newer in result[..20] { newer.place >= entry.place })
+  }
+
+  claim if best_of(book) is some(best) { result.has(best) }
+  claim result.size <= 20 or result[20] == best_of(book)
+
   var kept = book.sorted_by(entry => -entry.place)
   kept.truncate(latest_kept)
   if best_of(book) is some(best) and not kept.has(best) { kept.push(best) }

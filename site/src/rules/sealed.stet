@@ -5,7 +5,11 @@ const seal_size = 8
 
 fn seal_of(text: Str) -> Text { Int(crc.crc32(0, text)).hex(seal_size) }
 
-pub fn sealed(text: Str) -> Text { seal_of(text) + text }
+pub fn sealed(text: Str) -> Text {
+  claim unsealed(result) == text
+
+  seal_of(text) + text
+}
 
 // The text that was sealed, or none if it has been damaged since.
 pub fn unsealed(kept: Str) -> Str? {

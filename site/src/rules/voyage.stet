@@ -39,6 +39,8 @@ pub type Voyage {
   claim every method {
     @presses.starts_with(old @presses) and @ship.fuel <= old @ship.fuel
   }
+  // No method undoes a spill.
+  claim every method { @entries.starts_with(old @entries) }
   // No method moves a wedding, or straightens, moves or pulls down a house.
   claim every method {
     @number == old @number
@@ -94,9 +96,27 @@ pub fn Voyage.pass_week(edit self, is_held: Bool) {
 
 // Flies these weeks, or as many of them as come before the end.
 pub fn Voyage.fly_on(edit self, presses: [Bool]) {
-  for is_held in presses {
+  claim self == after_weeks(old self, presses)
+
+  for week, is_held in presses {
+    invariant self == after_weeks(old self, presses[..week])
+
     if @ship.is_under_way() { @pass_week(is_held) }
   }
+}
+
+// The voyage after the clock has passed these weeks, one after another.
+pub spec fn after_weeks(voyage: Voyage, presses: [Bool]) -> Voyage? {
+  is_held = presses.last() else return voyage
+  week_later(try after_weeks(voyage, presses[..presses.size - 1]), is_held)
+}
+
+// This is only for proofs, where a spec function can't call a method that edits. To a proof, it's
+// none if memory runs out.
+pub fn week_later(voyage: Voyage, is_held: Bool) -> Voyage? {
+  var later = voyage
+  if later.ship.is_under_way() { later.pass_week(is_held) }
+  later
 }
 
 fn Voyage.has_just_saved_harvest(self) -> Bool {

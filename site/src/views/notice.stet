@@ -35,5 +35,7 @@ pub view Notice() {
     </div>
   }
 
-  if not keeping.is_kept or logbook.has_lost_current { <p class="tag unkept" role="alert">"This voyage won't be kept."</p> }
+  if not keeping.is_kept or logbook.has_lost_current {
+    <p class="tag unkept" role="alert">"This voyage won't be kept."</p>
+  }
 }

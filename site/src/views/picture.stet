@@ -48,7 +48,9 @@ fn follow_leaps() {
 
 fn advance(seconds: F64) {
   is_calm = wants_calm()
-  if game.phase != :paused or on_show.is_from_logbook { @scene.advance(on_show.voyage, on_show.now, seconds, is_calm) }
+  if game.phase != :paused or on_show.is_from_logbook {
+    @scene.advance(on_show.voyage, on_show.now, seconds, is_calm)
+  }
 
   share = if preferences.is_villagers_view { 1.0 } else if is_calm { 0.0 } else { usual_roll }
   @roll = ease(@roll, share * @scene.motion.tilt, 4.0 * seconds)
