@@ -40,6 +40,9 @@ test "a link to another village asks first, and only once" {
   tab = open_with(played(4021, 6, _ => true))
   tab.visit("/?village=7")
   expect tab.is_visible("Abandon this voyage?")
+  expect tab.is_visible(
+    "Your voyage in Village 4021 will be lost, and a new one will begin in Village 7."
+  )
   if each(true, false) { tab.click("Cancel") }
   tab.reload()
   expect_paused_at(tab, 12, 32_948)

@@ -2,7 +2,7 @@
 import widgets/dialog
 import ./current
 import ./game
-import ./rules/village_number { VillageNumber }
+import ./rules/village_number { VillageNumber, village_name }
 
 // With no number, the village is drawn at random.
 pub action start(village: VillageNumber?) {
@@ -14,7 +14,7 @@ pub action start(village: VillageNumber?) {
     asked_about = current.id
     is_agreed = await dialog.confirm(
       "Abandon this voyage?",
-      detail: "This village and its chronicle will be lost.",
+      detail: what_is_lost(village),
       accept: "Abandon it",
       is_destructive: true,
     )
@@ -26,4 +26,11 @@ pub action start(village: VillageNumber?) {
   }
 
   game.fly_again(village)
+}
+
+// After a link, or with an entry open, "this village" could mean either of two.
+fn what_is_lost(next: VillageNumber?) -> Text {
+  village = next else return "This village and its chronicle will be lost."
+  "Your voyage in {village_name(current.voyage.number)} will be lost, and a new one will begin in "
+    + "{village_name(village)}."
 }
