@@ -1,5 +1,9 @@
+import random
 import test_tabs { BrowserTab, css, open_blank_tab, open_tab, role, wait }
-import ./playing { fuel, is_burning, shown, start_burning, wait_weeks }
+import ./logbook { listed, open_with_two_entries }
+import ./playing { expect_paused_at, fuel, is_burning, shown, start_burning, wait_weeks }
+import ./rules/chronicle { lines_of }
+import ./rules/voyage { played }
 
 with test_tabs
 
@@ -213,4 +217,50 @@ test "random clicks and keys break nothing" {
   tab.set_frame_rate(4)
   tab.run_random_steps(40)
   expect 0 <= fuel(tab) <= 33_000
+}
+
+type Errand = burn | reload | follow_own_link | refuse_link | look_at_entry | change_tabs
+
+test "no reload, tab, link or entry changes the voyage, in whatever order they come" {
+  set_time_limit(10m)
+  var tabs = [open_with_two_entries(), open_tab("/?village=4021")]
+  var rng = random.new(1), weeks = 1
+  start_burning(tabs[0], weeks)
+  tabs[0].press("p")
+  tabs[0].key_up("space")
+  for _ in 0..40 {
+    tab = tabs[0]
+    match Errand.all[rng.below(Errand.all.size)] {
+      :burn => {
+        // A reload leaves no part of a week over, so these are just 12.
+        tab.reload()
+        start_burning(tab, 12)
+        tab.press("p")
+        tab.key_up("space")
+        weeks += 12
+      }
+      :reload => tab.reload()
+      :follow_own_link => tab.visit("/?village=4021")
+      :refuse_link => {
+        tab.visit("/?village=7")
+        tab.press("escape")
+      }
+      :look_at_entry => {
+        tab.click("Logbook")
+        tab.click(css(".logbook li:first-child button"))
+        for key in ["space", "p"] { tab.press(key) }
+        wait_weeks(2)
+        tab.click("Back")
+      }
+      :change_tabs => tabs.reverse()
+    }
+
+    unbroken = played(4021, weeks, _ => true)
+    expect_paused_at(tabs[0], unbroken.ship.tilt(), unbroken.ship.fuel)
+    tabs[0].click(role(:tab, "Chronicle"))
+    expect tabs[0].texts(css(".chronicle li:not(:last-child) p"))
+      == lines_of(unbroken.entries, unbroken.village.houses).reversed().map(line => line.story)
+  }
+
+  expect weeks > 52 and listed(tabs[0]).size == 2
 }
