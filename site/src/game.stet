@@ -77,7 +77,7 @@ pub fn click_bare() {
 
 pub fn pause() {
   claim if old @phase == :flying { @grips.is_empty() and not @has_fresh_press }
-  claim @phase != :flying
+  claim @phase != :flying and current.voyage == old current.voyage
 
   if @phase == :flying { stop(:paused) }
 }
@@ -89,7 +89,7 @@ pub fn toggle_pause() {
 }
 
 pub fn open_entry(flight: Flight) {
-  claim @phase != :flying
+  claim @phase != :flying and current.voyage == old current.voyage
 
   @opened = Opened { id: flight.id, voyage: flight.replay() }
   pause()
