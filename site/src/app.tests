@@ -119,6 +119,16 @@ test "no words are cut off, on a screen of any shape" {
   }
 }
 
+test "the pause notice fits a small phone, whichever way up" {
+  tab = open_tab("/")
+  tab.press("space")
+  tab.press("p")
+  for (width, height) in [(320, 480), (390, 800), (568, 300), (667, 375), (844, 390)] {
+    tab.resize(width, height)
+    expect is_inside(tab, ".paused", ".stage")
+  }
+}
+
 // What a pilot has to see all at once.
 const instruments: List<Text> = [".gauges", "canvas", "#burn", ".almanac", "#advice"]
 

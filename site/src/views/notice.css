@@ -24,6 +24,7 @@ p { margin: 0.4em 0 0 }
 @container (max-width: 43rem) or (max-height: 23rem) {
   .welcome { inset: 0.4rem 0.4rem auto; width: auto; padding: 0.6em 0.8em }
   .welcome h2 { font-size: 1.3em }
+  .paused { top: 0.4rem; bottom: auto }
 }
 
 @container (max-height: 10rem) {
