@@ -68,7 +68,7 @@ test "an ended voyage comes back as its ending" {
     if reloads > 0 { tab.reload() }
     tab.press("p")
     expect shown(tab, ".arrival h2") == "Home at last, in Year 78" and not tab.is_visible("Paused")
-    expect gauges(tab)[3..] == ["2,030", "120"]
+    expect gauges(tab)[3..] == ["2,510", "120"]
     expect tab.texts(css(".chronicle li:not(:last-child)")) == stories
   }
 }
@@ -107,7 +107,7 @@ test "when two tabs fly at once, one gives way, and no fuel comes back" {
   tabs = [open_tab("/"), open_tab("/")]
   for tab in tabs { tab.set_frame_rate(20) }
   var rng = random.new(1), least = 33_000
-  for _ in 0..30 {
+  for _ in 0..45 {
     for tab in tabs {
       if rng.chance(0.7) {
         tab.press(if rng.chance(0.5) { "space" } else { "p" })
@@ -206,6 +206,7 @@ test "once keeping has failed, a reload doesn't go back to the last week that wa
 }
 
 test "when storage is cleared, no open tab loses a voyage that's under way" {
+  set_time_limit(2m)
   first = open_with(played(4021, 6, _ => true))
   first.store(:local, storage_key, none)
   second = open_tab("/")

@@ -5,12 +5,12 @@ test "a voyage with no spills earns the best name" {
 }
 
 test "a pilot who tapped the tank dry is told why" {
-  voyage = played(1, 5200, it => it.ship.week % 2 == 0)
+  voyage = played(1, 5200, it => it.ship.week % 6 == 0)
   expect voyage.ship.fate() == :flyby and verdict(voyage, :flyby).starts_with("Lighting the engine")
 }
 
 test "so is one who left too little to light the engine again" {
-  voyage = played(1, 5200, it => it.ship.week < 600 and it.ship.week % 2 == 0)
+  voyage = played(1, 5200, it => it.ship.week < 1800 and it.ship.week % 6 == 0)
   expect voyage.ship.spare_fuel() == 0
     and verdict(voyage, :flyby).starts_with("Lighting the engine")
 }

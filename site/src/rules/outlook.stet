@@ -42,7 +42,7 @@ pub fn outlook(ship: Ship, pace: Plan) -> Outlook {
   claim if arrival(ship, pace).fate() == :orbit { result.is_good }
   claim if result == :brake_more { arrival(ship, pace).fate() == :flyby }
   claim if result is :ease_off | :keep_lit { arrival(ship, pace).fate() == :dark }
-  claim if result == :keep_lit { ship.thrust > 0 and ship.spare_fuel() < 10 }
+  claim if result == :keep_lit { not ship.is_cold() and ship.spare_fuel() < 10 }
   claim if result == :wasteful { arrival(ship, pace).spare_fuel() < 0 }
 
   // A player who is told to rest the engine can do so for any time, and still afford to stop.

@@ -11,6 +11,10 @@ pub const full_tank = 33_000
 pub const lighting_cost = 10
 pub const max_thrust = 30
 
+// An engine is still warm after this many weeks out in a row, and cold after one more.
+const warm_weeks = 4
+const cold_weeks = warm_weeks + 1
+
 // The village has no daylight but its lamp, so the voyage can't outlast that.
 pub const lamp_years = 100
 pub const lamp_weeks = lamp_years * weeks_per_year
@@ -28,19 +32,30 @@ pub type Ship {
   pub readonly fuel: Int,
   // This is the latest week's, even after the end. The page has to ask for `tilt`.
   internal readonly thrust: Thrust,
+  // How many weeks in a row the engine has been out. The count stops once it's cold.
+  internal readonly weeks_out: Int,
 }
   claim 0 <= @week <= lamp_weeks and 0 <= @distance <= whole_distance
   // The ship never stops or turns back, and the tank is never overdrawn.
   claim orbit_speed <= @speed <= cruise_speed and 0 <= @fuel
   // No braking comes free.
   claim cruise_speed - @speed <= full_tank - @fuel
+  claim 0 <= @weeks_out <= cold_weeks and (@weeks_out == 0) == (@thrust > 0)
 
 pub fn Ship.new() -> Ship {
   claim never panics
   claim result.week == 0 and result.speed == 40_000 and result.thrust == 0
   claim result.fuel - (result.speed - 10_000) == 3_000
+  claim result.is_cold()
 
-  Ship { week: 0, distance: whole_distance, speed: cruise_speed, fuel: full_tank, thrust: 0 }
+  Ship {
+    week: 0,
+    distance: whole_distance,
+    speed: cruise_speed,
+    fuel: full_tank,
+    thrust: 0,
+    weeks_out: cold_weeks,
+  }
 }
 
 // How the voyage ended, or none while it goes on.
@@ -77,6 +92,19 @@ pub fn Ship.tilt(self) -> Thrust {
   if @is_under_way() { @thrust } else { 0 }
 }
 
+// Whether the engine is out, but can still be lit for nothing.
+pub fn Ship.is_warm(self) -> Bool {
+  claim result == (@fate() is none and 1 <= @weeks_out <= 4)
+
+  @thrust == 0 and @weeks_out <= warm_weeks and @is_under_way()
+}
+
+pub fn Ship.is_cold(self) -> Bool {
+  claim result == (@thrust == 0 and not @is_warm())
+
+  @thrust == 0 and not @is_warm()
+}
+
 pub fn Ship.is_slow_enough(self) -> Bool { @speed == orbit_speed }
 
 // Whether holding the button would do anything.
@@ -84,7 +112,7 @@ pub fn Ship.can_burn(self) -> Bool {
   // The years race by once this is false, so it mustn't be while there's braking that could be
   // done.
   claim result
-    == (@is_under_way() and @speed > 10_000 and @fuel > (if @thrust == 0 { 10 } else { 0 }))
+    == (@is_under_way() and @speed > 10_000 and @fuel > (if @is_cold() { 10 } else { 0 }))
 
   @is_under_way() and @next_thrust(true) > 0
 }
@@ -95,7 +123,7 @@ pub fn Ship.spare_fuel(self) -> Int { @fuel - (@speed - orbit_speed) }
 // Whether the tank can't pay for the rest of the braking, which a cold engine has to be lit for.
 pub fn Ship.is_short_of_fuel(self) -> Bool {
   spec braking = @speed - 10_000
-  claim result == (braking > 0 and @fuel < braking + (if @thrust == 0 { 10 } else { 0 }))
+  claim result == (braking > 0 and @fuel < braking + (if @is_cold() { 10 } else { 0 }))
 
   not @is_slow_enough() and @spare_fuel() < @cost_to_light()
 }
@@ -111,10 +139,11 @@ pub fn Ship.after_week(self, is_held: Bool) -> Ship {
     == if not @is_under_way() or result.thrust == 0 {
       0
     } else {
-      result.thrust + (if @thrust == 0 { lighting_cost } else { 0 })
+      result.thrust + (if @is_cold() { 10 } else { 0 })
     }
 
-  // A cold engine never lights by itself, and one that has fuel and work to do obeys the button.
+  // An engine that's out, warm or cold, never lights by itself. One that has fuel and work to do
+  // obeys the button.
   claim if not is_held and @thrust == 0 { result.fuel == @fuel and result.speed == @speed }
   claim if is_held and @is_under_way() and @fuel > lighting_cost and @speed > orbit_speed {
     result.thrust > 0
@@ -135,7 +164,8 @@ pub fn Ship.after_week(self, is_held: Bool) -> Ship {
   thrust = @next_thrust(is_held)
   speed = @speed - thrust
   fuel = if thrust == 0 { @fuel } else { @fuel - thrust - @cost_to_light() }
-  Ship { week: @week + 1, distance: max(@distance - speed, 0), speed, fuel, thrust }
+  weeks_out = if thrust > 0 { 0 } else { min(@weeks_out + 1, cold_weeks) }
+  Ship { week: @week + 1, distance: max(@distance - speed, 0), speed, fuel, thrust, weeks_out }
 }
 
 // The ship after the button has been held or left alone for one week after another.
@@ -145,7 +175,7 @@ pub spec fn after_presses(ship: Ship, presses: [Bool]) -> Ship {
 }
 
 fn Ship.cost_to_light(self) -> Int {
-  if @thrust == 0 { lighting_cost } else { 0 }
+  if @is_cold() { lighting_cost } else { 0 }
 }
 
 // The engine gives no more than the tank holds, and cuts out once the ship is slow enough.

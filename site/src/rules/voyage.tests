@@ -1,3 +1,4 @@
+import ./ending { headline }
 import ./spills { kitchen_range }
 
 // Plays until `last_week` or the voyage's end, with `pilot` working the button.
@@ -96,7 +97,7 @@ test "a careful pilot can reach orbit without a single spill" {
 }
 
 // In every year, 23 weeks held, 16 off, 8 held and 5 off.
-fn is_held_steadily(week: Int) -> Bool { week % 52 < 23 or 39 <= week % 52 < 47 }
+pub fn is_held_steadily(week: Int) -> Bool { week % 52 < 23 or 39 <= week % 52 < 47 }
 
 pub fn flown_steadily(number: VillageNumber, last_week: Int = 5200) -> Voyage {
   played(number, last_week, it => is_held_steadily(it.ship.week))
@@ -106,6 +107,27 @@ pub fn flown_steadily(number: VillageNumber, last_week: Int = 5200) -> Voyage {
 test "a number always gives the same people and weddings" {
   voyage = flown_steadily(4021)
   expect voyage.couples[founding_couples].names() == "Milo and Suki"
-  expect (voyage.ship.fuel, voyage.spill_count(), voyage.village.houses.size) == (2_030, 120, 43)
+  expect (voyage.ship.fuel, voyage.spill_count(), voyage.village.houses.size) == (2_510, 120, 43)
   expect flown_steadily(7).spill_count() == 120 and Voyage(7).couples != voyage.couples
+}
+
+// In every year, 24 weeks held, 10 off, and nine taps of one week held and one off.
+pub fn is_held_with_taps(week: Int) -> Bool {
+  week % 52 < 24 or (week % 52 >= 34 and week % 2 == 0)
+}
+
+// The headline, the fuel, the spills and the houses.
+pub fn outcome(voyage: Voyage) -> (Text, Int, Int, Int) {
+  fate = voyage.ship.fate() else panic("the voyage hasn't ended")
+  (headline(voyage.ship, fate), voyage.ship.fuel, voyage.spill_count(), voyage.village.houses.size)
+}
+
+test "a pilot who taps through every autumn gets home, having lit a cold engine just once" {
+  expect outcome(played(4021, 5200, it => is_held_with_taps(it.ship.week)))
+    == ("Home at last, in Year 74", 2_990, 176, 41)
+}
+
+test "a warm engine saves fuel, and changes nothing else about a steady plan or an unbroken burn" {
+  expect outcome(flown_steadily(4021)) == ("Home at last, in Year 78", 2_510, 120, 43)
+  expect outcome(played(4021, 5200, _ => true)) == ("The lamp went out in Year 100", 2_990, 119, 55)
 }

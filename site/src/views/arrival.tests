@@ -163,7 +163,7 @@ test "on a phone, the whole of every ending is in view, and so is one from the l
   tab = open_tab("/")
   tab.set_frame_rate(20)
   tab.resize(width, height)
-  tapped_dry = played(999_999, 5200, it => it.ship.week < 1900 and it.ship.week % 2 == 0)
+  tapped_dry = played(999_999, 5200, it => it.ship.week < 1900 and it.ship.week % 6 == 0)
   for index, voyage in [flown_steadily(4021), played(4021, 5200, _ => true), tapped_dry] {
     finish(tab, "{index}", voyage)
     expect_ending_in_view(tab, width, height)

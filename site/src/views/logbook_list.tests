@@ -24,7 +24,7 @@ test "an entry shows its voyage, while nothing moves mine" {
   tab.click(css(older))
   tab.key_up("space")
   tab.set_frame_rate(10)
-  expect gauges(tab) == ["Autumn, Year 78", "0°", "10.0 km/s", "2,030", "120"]
+  expect gauges(tab) == ["Autumn, Year 78", "0°", "10.0 km/s", "2,510", "120"]
   expect shown(tab, "#verdict").ends_with("Of 43 houses, Colm's leans most, at 12.0°.")
   expect tab.is_visible("From the logbook") and not tab.is_visible("Paused")
   expect tab.texts(css(".arrival button"))
