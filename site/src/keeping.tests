@@ -2,6 +2,7 @@ import random
 import test_tabs { BrowserTab, css, open_blank_tab, open_tab, wait }
 import ./playing { expect_paused_at, fuel, gauges, open_with, shown, start_burning, wait_weeks }
 import ./rules/chronicle { lines_of }
+import ./rules/flight { old_text }
 import ./rules/voyage { Voyage, flown_steadily, played }
 import ./views/picture { color, lamplight }
 
@@ -164,6 +165,20 @@ test "a yes doesn't throw away a voyage that began after the question" {
   wait(1s)
   tab.click("Cancel")
   expect_paused_at(tab, 12, 32_948)
+}
+
+// Some taps of one week held and one off, as the page kept them before engines stayed warm.
+fn old_taps(taps: Int) -> Text { old_text(2 * taps, week => week % 2 == 0) }
+
+test "an old voyage gets no fuel back, and its next lighting is free in every tab" {
+  first = open_blank_tab()
+  first.store(:local, storage_key, old_taps(10))
+  first.visit("/")
+  second = open_tab("/")
+  expect_paused_at(first, 0, 32_880)
+  start_burning(first, 6)
+  first.reload()
+  for tab in [first, second] { expect_paused_at(tab, 12, 32_838) }
 }
 
 const unkept = "This voyage won't be kept."

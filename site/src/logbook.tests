@@ -1,7 +1,7 @@
 import test_tabs { BrowserTab, css, open_blank_tab, open_tab }
-import ./playing { open_with, shown, wait_weeks }
-import ./rules/flight { Flight }
-import ./rules/voyage { Voyage, flown_steadily, played }
+import ./playing { gauges, open_with, shown, wait_weeks }
+import ./rules/flight { Flight, old_json }
+import ./rules/voyage { Voyage, flown_steadily, is_held_steadily, is_held_with_taps, played }
 
 with test_tabs
 
@@ -82,4 +82,31 @@ test "an entry that there's no room for is listed for now, and kept once there i
   tab.reload()
   expect listed(tab) == [arrived] and not tab.is_visible("This voyage won't be kept.")
   expect tab.stored(:local, "logbook/steady") is not none
+}
+
+// The checksums are the ones that the old page wrote.
+test "entries from before engines stayed warm are listed, and open, as they ended" {
+  set_time_limit(2m)
+  tab = open_blank_tab()
+  (tapped, steady) =
+    (old_json("tapped", 3618, is_held_with_taps), old_json("steady", 4041, is_held_steadily))
+  tab.store(:local, "logbook/tapped", `2f3859db{"place":1,"flight":` + tapped + `,"spills":164}`)
+  tab.store(:local, "logbook/steady", `c443f53e{"place":1,"flight":` + steady + `,"spills":120}`)
+  tab.store(:local, "voyage", "af997d1a" + tapped)
+  tab.visit("/")
+  flew_past = "We flew past in Year 70, at 11.9 km/s"
+  expect shown(tab, ".arrival h2") == flew_past and gauges(tab)[3..] == ["0", "164"]
+  expect listed(tab).sorted() == [arrived, "Village 4021, 164 spills {flew_past}"]
+
+  tab.click(css(".logbook button", text: arrived))
+  expect gauges(tab)[3..] == ["2,030", "120"]
+
+  // Flying its village again is a new voyage, with the new rule.
+  tab.click("Fly this village again")
+  for _ in 0..2 {
+    tab.press("space")
+    wait_weeks(3)
+  }
+
+  expect gauges(tab)[3] == "32,986"
 }

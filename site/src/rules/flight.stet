@@ -6,14 +6,16 @@ import ./village_number { VillageNumber }
 import ./voyage { Voyage, after_weeks }
 
 // `id` tells a voyage from another that was flown in just the same way. `weeks` has an x for each
-// week when the button was held, and a dash when it wasn't.
-pub data Flight { id: Text, village: VillageNumber, weeks: Text }
+// week when the button was held, and a dash when it wasn't. `warm_from` is the ship's, and is
+// missing from whatever was written before engines stayed warm.
+pub data Flight { id: Text, village: VillageNumber, weeks: Text, warm_from: Int? = none }
 pub Flight is Json { is_saved = true }
 
 // Dots stand for the weeks to come, so a voyage takes all its room at the start, and a browser
 // that's nearly full can't stop keeping it halfway.
 pub fn Flight.of(id: Str, voyage: Voyage) -> Flight {
   claim result.id == id and result.village == voyage.number and result.presses() == voyage.presses
+  claim result.warm_from == voyage.ship.warm_from
 
   var weeks = ""
   for is_held in voyage.presses {
@@ -21,7 +23,7 @@ pub fn Flight.of(id: Str, voyage: Voyage) -> Flight {
   }
 
   for _ in voyage.presses.size..lamp_weeks { weeks.push('.') }
-  Flight { id, village: voyage.number, weeks }
+  Flight { id, village: voyage.number, weeks, warm_from: voyage.ship.warm_from }
 }
 
 pub fn Flight.presses(self) -> List<Bool> {
@@ -33,14 +35,19 @@ pub fn Flight.presses(self) -> List<Bool> {
   presses
 }
 
+// Weeks that were flown before engines stayed warm keep the price that was paid for them.
+// Otherwise fuel would come back, and a voyage that ran dry could end another way.
+pub fn Flight.first_warm_week(self) -> Int { @warm_from else @presses().size }
+
 // This is much quicker than flying the village too.
 pub fn Flight.ship(self) -> Ship {
-  claim result == after_presses(Ship(), @presses())
+  claim result == after_presses(Ship(warm_from: @first_warm_week()), @presses())
 
   presses = @presses()
-  var ship = Ship()
+  start = Ship(warm_from: @first_warm_week())
+  var ship = start
   for week, is_held in presses {
-    invariant ship == after_presses(Ship(), presses[..week])
+    invariant ship == after_presses(start, presses[..week])
 
     ship = ship.after_week(is_held)
   }
@@ -49,9 +56,9 @@ pub fn Flight.ship(self) -> Ship {
 }
 
 pub fn Flight.replay(self) -> Voyage {
-  claim result == after_weeks(Voyage(@village), @presses())
+  claim result == after_weeks(Voyage(@village, warm_from: @first_warm_week()), @presses())
 
-  var voyage = Voyage(@village)
+  var voyage = Voyage(@village, warm_from: @first_warm_week())
   voyage.fly_on(@presses())
   voyage
 }
@@ -65,18 +72,25 @@ pub fn Flight.write(self) -> Text {
 pub fn Flight.read(text: Str) -> Flight? { json.try_decode<Flight>(try unsealed(text)) }
 
 // However a village is flown, what's kept of it comes back as that very voyage.
-pub proof fn kept_voyage_comes_back(id: Str, village: VillageNumber, presses: [Bool]) {
-  claim if after_weeks(Voyage(village), presses) is some(flown) {
+pub proof fn kept_voyage_comes_back(
+  id: Str,
+  village: VillageNumber,
+  warm_from: Int,
+  presses: [Bool],
+) {
+  claim if after_weeks(Voyage(village, warm_from: warm_from), presses) is some(flown) {
     Flight.read(Flight.of(id, flown).write()) is some(kept) and kept.replay() == flown
   }
 
-  own_presses_fly_it_again(Voyage(village), presses)
+  own_presses_fly_it_again(Voyage(village, warm_from: warm_from), presses)
 }
 
 proof fn own_presses_fly_it_again(start: Voyage, presses: [Bool]) {
   require start.presses.is_empty()
   claim if after_weeks(start, presses) is some(flown) {
-    flown.number == start.number and after_weeks(start, flown.presses) == flown
+    flown.number == start.number
+      and flown.ship.warm_from == start.ship.warm_from
+      and after_weeks(start, flown.presses) == flown
   }
 
   if presses.size > 0 { own_presses_fly_it_again(start, presses[..presses.size - 1]) }

@@ -125,12 +125,14 @@ spec fn left_alone_until(ship: Ship, week: Size) -> Ship {
 pub fn course_flown(voyage: Voyage) -> List<Ship> {
   claim result.size == (voyage.ship.week + 51) / 52 + 1 and result.last() == voyage.ship
   claim every year in 0..result.size - 1 {
-    result[year] == after_presses(Ship(), voyage.presses[..52 * year])
+    result[year]
+      == after_presses(Ship(warm_from: voyage.ship.warm_from), voyage.presses[..52 * year])
   }
 
-  var replay = Ship(), marks = List<Ship>()
+  var replay = Ship(warm_from: voyage.ship.warm_from), marks = List<Ship>()
   for week, is_held in voyage.presses {
-    invariant replay == after_presses(Ship(), voyage.presses[..week])
+    invariant replay
+      == after_presses(Ship(warm_from: voyage.ship.warm_from), voyage.presses[..week])
     invariant marks.size == (week + 51) / 52
 
     if week % weeks_per_year == 0 { marks.push(replay) }

@@ -34,6 +34,9 @@ pub type Ship {
   internal readonly thrust: Thrust,
   // How many weeks in a row the engine has been out. The count stops once it's cold.
   internal readonly weeks_out: Int,
+  // Every lighting before this week is paid for. It's 0, unless the voyage set out before engines
+  // stayed warm.
+  pub readonly warm_from: Int,
 }
   claim 0 <= @week <= lamp_weeks and 0 <= @distance <= whole_distance
   // The ship never stops or turns back, and the tank is never overdrawn.
@@ -42,11 +45,11 @@ pub type Ship {
   claim cruise_speed - @speed <= full_tank - @fuel
   claim 0 <= @weeks_out <= cold_weeks and (@weeks_out == 0) == (@thrust > 0)
 
-pub fn Ship.new() -> Ship {
+pub fn Ship.new(warm_from: Int = 0) -> Ship {
   claim never panics
   claim result.week == 0 and result.speed == 40_000 and result.thrust == 0
   claim result.fuel - (result.speed - 10_000) == 3_000
-  claim result.is_cold()
+  claim result.is_cold() and result.warm_from == warm_from
 
   Ship {
     week: 0,
@@ -55,6 +58,7 @@ pub fn Ship.new() -> Ship {
     fuel: full_tank,
     thrust: 0,
     weeks_out: cold_weeks,
+    warm_from,
   }
 }
 
@@ -94,9 +98,9 @@ pub fn Ship.tilt(self) -> Thrust {
 
 // Whether the engine is out, but can still be lit for nothing.
 pub fn Ship.is_warm(self) -> Bool {
-  claim result == (@fate() is none and 1 <= @weeks_out <= 4)
+  claim result == (@fate() is none and 1 <= @weeks_out <= 4 and @week >= @warm_from)
 
-  @thrust == 0 and @weeks_out <= warm_weeks and @is_under_way()
+  @thrust == 0 and @weeks_out <= warm_weeks and @week >= @warm_from and @is_under_way()
 }
 
 pub fn Ship.is_cold(self) -> Bool {
@@ -165,7 +169,8 @@ pub fn Ship.after_week(self, is_held: Bool) -> Ship {
   speed = @speed - thrust
   fuel = if thrust == 0 { @fuel } else { @fuel - thrust - @cost_to_light() }
   weeks_out = if thrust > 0 { 0 } else { min(@weeks_out + 1, cold_weeks) }
-  Ship { week: @week + 1, distance: max(@distance - speed, 0), speed, fuel, thrust, weeks_out }
+  distance = max(@distance - speed, 0)
+  Ship { ..self, week: @week + 1, distance, speed, fuel, thrust, weeks_out }
 }
 
 // The ship after the button has been held or left alone for one week after another.

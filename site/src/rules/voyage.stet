@@ -22,7 +22,7 @@ pub type Voyage {
   // The village misses no week of the voyage.
   claim @village.tilts.size == @ship.week and @presses.size == @ship.week
   // The ship, with its fuel, is just what the player's presses have made it.
-  claim @ship == after_presses(Ship(), @presses)
+  claim @ship == after_presses(Ship(warm_from: @ship.warm_from), @presses)
   // Every wedding that's over has brought one house, as it ended, and there are no other houses.
   claim is_well_planned(@couples) and founding_couples <= @village.houses.size <= @couples.size
   claim every index, couple in @couples {
@@ -48,8 +48,8 @@ pub type Voyage {
       and every index, house in old @village.houses { @village.houses.get(index) == house }
   }
 
-pub fn Voyage.new(number: VillageNumber) -> Voyage {
-  claim result.ship == Ship() and result.entries.is_empty()
+pub fn Voyage.new(number: VillageNumber, warm_from: Int = 0) -> Voyage {
+  claim result.ship == Ship(warm_from: warm_from) and result.entries.is_empty()
   claim result.number == number and result.couples == couples_from(number)
 
   couples = couples_from(number)
@@ -60,7 +60,7 @@ pub fn Voyage.new(number: VillageNumber) -> Voyage {
     if couple.wedding.end <= 0 { village.build_for(couple) }
   }
 
-  Voyage { number, ship: Ship(), village, couples, presses: [], entries: [] }
+  Voyage { number, ship: Ship(warm_from: warm_from), village, couples, presses: [], entries: [] }
 }
 
 pub fn Voyage.pass_week(edit self, is_held: Bool) {
@@ -84,7 +84,7 @@ pub fn Voyage.pass_week(edit self, is_held: Bool) {
   @entries.append(@spills_in(week, ship.thrust))
   @ship = ship
   @presses.push(is_held)
-  prove @ship == after_presses(Ship(), @presses)
+  prove @ship == after_presses(Ship(warm_from: @ship.warm_from), @presses)
   @village.live_through(@ship.thrust)
   if @couples.first_where(couple => couple.wedding.end == week + 1) is some(newlyweds) {
     @entries.push(Entry { week, event: :house_built(@village.houses.size) })
