@@ -51,6 +51,14 @@ pub fn take_up(flight: Flight) -> Bool {
 
   presses = flight.presses()
   if not presses.starts_with(@voyage.presses) { return false }
-  @voyage.fly_on(presses[@voyage.presses.size..])
+  if flight.first_warm_week() == @voyage.ship.warm_from {
+    @voyage.fly_on(presses[@voyage.presses.size..])
+    return true
+  }
+
+  // A tab that has been open since before engines stayed warm has flown on, at its own prices.
+  later = flight.replay()
+  if not later.undoes_nothing_of(@voyage) { return false }
+  @voyage = later
   true
 }

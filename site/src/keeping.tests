@@ -181,6 +181,19 @@ test "an old voyage gets no fuel back, and its next lighting is free in every ta
   for tab in [first, second] { expect_paused_at(tab, 12, 32_838) }
 }
 
+test "a tab follows one that still has the old page, and gives back none of what that spent" {
+  tab = open_blank_tab()
+  tab.store(:local, storage_key, old_taps(5))
+  tab.visit("/")
+  tab.store(:local, storage_key, old_taps(10))
+  expect_paused_at(tab, 0, 32_880)
+
+  // The same presses would be cheaper if the engine had always stayed warm.
+  cheaper = played(4021, 22, it => it.ship.week % 2 == 0)
+  tab.store(:local, storage_key, Flight.of("old", cheaper).write())
+  expect_paused_at(tab, 0, 32_880)
+}
+
 const unkept = "This voyage won't be kept."
 const unread = "Your voyage couldn't be read, so this is a new one."
 

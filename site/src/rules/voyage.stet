@@ -119,6 +119,13 @@ pub fn week_later(voyage: Voyage, is_held: Bool) -> Voyage? {
   later
 }
 
+pub fn Voyage.undoes_nothing_of(self, earlier: Voyage) -> Bool {
+  @presses.starts_with(earlier.presses)
+    and @ship.fuel <= earlier.ship.fuel
+    and @entries.starts_with(earlier.entries)
+    and @village.houses.starts_with(earlier.village.houses)
+}
+
 fn Voyage.has_just_saved_harvest(self) -> Bool {
   claim result == is_harvest_saved(@ship.week - 1, @village.tilts)
 
