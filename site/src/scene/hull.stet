@@ -83,18 +83,24 @@ pub fn draw_body(pen: Pen, fuel: Int) {
 }
 
 // The ship flies engine first, so that firing it slows the ship down.
-pub fn draw_engine(pen: Pen, motion: Motion) {
+pub fn draw_engine(pen: Pen, motion: Motion, is_warm: Bool) {
   power = motion.tilt / F64(max_thrust)
   if power > 0.01 { draw_flame(pen, power.sqrt(), motion.seconds) }
 
-  shape(pen, "#6e7aa8", [
+  // The nozzle is small on a phone, so its glow reaches well beyond it.
+  if is_warm { glow(pen, "200 45 30", 0.85, 580.0, 60.0, 125.0) }
+  (bell, shade, lip) = if is_warm {
+    ("#ad3426", "#84231b", "#c74c32")
+  } else {
+    ("#6e7aa8", "#4b5680", "#c9974c")
+  }
+
+  shape(pen, bell, [
     (545.0, 42.0), (566.0, 22.0), (594.0, 12.0), (594.0, 108.0), (566.0, 98.0), (545.0, 78.0),
   ])
-  shape(pen, "#4b5680", [
-    (545.0, 66.0), (594.0, 76.0), (594.0, 108.0), (566.0, 98.0), (545.0, 78.0),
-  ])
+  shape(pen, shade, [(545.0, 66.0), (594.0, 76.0), (594.0, 108.0), (566.0, 98.0), (545.0, 78.0)])
   box(pen, "#3a4269", 520.0, 30.0, 28.0, 60.0, radius: 6.0)
-  box(pen, "#c9974c", 590.0, 8.0, 9.0, 104.0, radius: 4.0)
+  box(pen, lip, 590.0, 8.0, 9.0, 104.0, radius: 4.0)
 }
 
 fn draw_flame(pen: Pen, power: F64, seconds: F64) {

@@ -40,7 +40,7 @@ pub fn Scene.draw(self, pen: Pen, voyage: Voyage) {
   pen.line_cap = :round
   pen.line_join = :round
   space.draw(pen, @motion, voyage.ship.fate())
-  hull.draw_engine(pen, @motion)
+  hull.draw_engine(pen, @motion, voyage.ship.is_warm())
   hull.draw_body(pen, voyage.ship.fuel)
   hull.under_dome(pen, () => {
     land.draw_distance(pen, @motion)
