@@ -43,11 +43,18 @@ pub fn Flight.first_warm_week(self) -> Int { @warm_from else @presses().size }
 pub fn Flight.ship(self) -> Ship {
   claim result == after_presses(Ship(warm_from: @first_warm_week()), @presses())
 
+  // No week of an old voyage gets the new price, and every week that it has left does.
+  claim if @warm_from is none {
+    result.week <= result.warm_from and not result.has_old_weeks_left()
+  }
+
   presses = @presses()
   start = Ship(warm_from: @first_warm_week())
   var ship = start
   for week, is_held in presses {
     invariant ship == after_presses(start, presses[..week])
+    invariant ship.warm_from == start.warm_from and ship.week <= week
+    invariant ship.week == week or not ship.is_under_way()
 
     ship = ship.after_week(is_held)
   }

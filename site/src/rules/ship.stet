@@ -103,11 +103,10 @@ pub fn Ship.is_warm(self) -> Bool {
   @thrust == 0 and @weeks_out <= warm_weeks and @week >= @warm_from and @is_under_way()
 }
 
-pub fn Ship.is_cold(self) -> Bool {
-  claim result == (@thrust == 0 and not @is_warm())
+pub fn Ship.is_cold(self) -> Bool { @thrust == 0 and not @is_warm() }
 
-  @thrust == 0 and not @is_warm()
-}
+// This is only true partway through flying an old voyage again, which the page never shows.
+pub fn Ship.has_old_weeks_left(self) -> Bool { @is_under_way() and @week < @warm_from }
 
 pub fn Ship.is_slow_enough(self) -> Bool { @speed == orbit_speed }
 
@@ -153,6 +152,16 @@ pub fn Ship.after_week(self, is_held: Bool) -> Ship {
     result.thrust > 0
   }
 
+  // The first week's thrust is the same, warm or cold. A warm engine needs no fuel but that.
+  claim if is_held
+      and @is_under_way()
+      and @thrust == 0
+      and @fuel >= (if @is_warm() { 2 } else { 12 }) {
+    result.thrust == min(2, @speed - 10_000)
+  }
+
+  claim result.warm_from == @warm_from
+
   // Letting go always lets the tilt die away.
   claim if not is_held and @is_under_way() { result.thrust <= max(@thrust - 3, 0) }
 
@@ -177,6 +186,36 @@ pub fn Ship.after_week(self, is_held: Bool) -> Ship {
 pub spec fn after_presses(ship: Ship, presses: [Bool]) -> Ship {
   is_held = presses.last() else return ship
   after_presses(ship, presses[..presses.size - 1]).after_week(is_held)
+}
+
+// The count agrees with the weeks that were flown. An engine that's out is warm just when it fired
+// in the week before one, two, three or four level ones, so it's cold until it has first been lit.
+pub proof fn stays_warm_for_a_month(warm_from: Int, presses: [Bool]) {
+  spec start = Ship(warm_from: warm_from)
+  spec ship = after_presses(start, presses)
+  claim if ship.is_under_way() and ship.week >= warm_from {
+    ship.is_warm() == (ship.tilt() == 0 and any ago in 1..=4 { fired(start, presses, ago) })
+  }
+
+  counts_weeks_out(start, presses)
+}
+
+// Whether there was thrust in the week that came this many before the latest.
+spec fn fired(start: Ship, presses: [Bool], ago: Size) -> Bool {
+  ago < presses.size and after_presses(start, presses[..presses.size - ago]).thrust > 0
+}
+
+proof fn counts_weeks_out(start: Ship, presses: [Bool]) {
+  require start.weeks_out == cold_weeks
+
+  spec ship = after_presses(start, presses)
+  claim ship.warm_from == start.warm_from
+  claim if ship.is_under_way() {
+    (ship.weeks_out == cold_weeks or fired(start, presses, ship.weeks_out))
+      and every ago in 0..ship.weeks_out { not fired(start, presses, ago) }
+  }
+
+  if presses.size > 0 { counts_weeks_out(start, presses[..presses.size - 1]) }
 }
 
 fn Ship.cost_to_light(self) -> Int {
