@@ -53,7 +53,6 @@ pub fn Flight.ship(self) -> Ship {
   var ship = start
   for week, is_held in presses {
     invariant ship == after_presses(start, presses[..week])
-    invariant ship.warm_from == start.warm_from and ship.week <= week
     invariant ship.week == week or not ship.is_under_way()
 
     ship = ship.after_week(is_held)
