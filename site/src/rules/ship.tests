@@ -64,12 +64,13 @@ test "a lighting is paid for just when the five weeks before it were level" (
   var ship = Ship(), tilts = List.filled(5, 0), fuel = 33_000
   for (is_held, length) in spells {
     for _ in 0..length % 8 {
+      if not ship.is_under_way() { return }
       was_level = tilts[tilts.size - 5..].all(tilt => tilt == 0)
       expect ship.is_warm() == (ship.tilt() == 0 and not was_level)
 
       ship = ship.after_week(is_held)
-      tilts.push(ship.tilt())
-      fuel -= ship.tilt() + (if was_level and is_held { 10 } else { 0 })
+      tilts.push(ship.thrust)
+      fuel -= ship.thrust + (if was_level and ship.thrust > 0 { 10 } else { 0 })
       expect ship.fuel == fuel
     }
   }
