@@ -1,5 +1,37 @@
 # Reviews
 
+## 2027-01-09, at f090b6e
+
+A second review, of what the one below left out. Two bugs: the engine can't be held through Chromium's own accessibility click, and a first touch saves up its tunes and plays them all at once. No new way to lose a voyage was found. The code hasn't changed since that review, so its two bugs are still open.
+
+**Tried,** on the built page in Chromium:
+
+- The button through the browser's accessibility tree, and sound under a long or canceled first touch.
+- Four minutes of random keys, clicks, double clicks, resizes, reloads and links at real speed. The fuel shown always matched the saved presses, by a separate model, and the button never stuck.
+- Back and Forward around a link's question and in mid-burn, Enter held on "Start over", sorting the houses, and damaged settings.
+- 32 screen sizes, high contrast, a slowed processor, a postcard of Village 999999, and each ending left open for 15 minutes of the page's clock.
+- The tests' careful pilot in 300 villages, by `stet eval`. Every one arrived with no spills.
+
+### Bugs
+
+**1. A click from assistive software taps the engine, and never holds it.**
+
+- Input: at the welcome of Village 4021, give the button its accessibility default action, which is how voice control or a switch asks the browser to press it. Wait 6 weeks, and do it again. To send one, start Chromium with `--force-renderer-accessibility`, `--load-extension` and `--allowlisted-extension-id`, for an extension whose manifest has `"automation": {"desktop": true}`. Find the button under `chrome.automation.getDesktop`, and call its `doDefault()`. This was Chromium 156 on Linux, and no real voice or switch software was tried.
+- Right answer: after 6 weeks it's 12° with 32,948 fuel, the button says "Click again to level out", and the second click lets go. README.md offers this "with voice control or a switch". Its ticket (494f1a4) says that "a tap would be no use to them, since it spends 12 fuel for 2 of braking".
+- It did: burned for one week. After 6 it was 0° with 32,988, the button said "Hold to burn", and the advice said "Wasting fuel. Make longer burns." The second click left 32,976. Chromium sends this click with a pointerdown, mousedown, pointerup and mouseup of its own, so it isn't "bare" by README.md's letter, but the player has no press to hold. A script's `click()` does hold the button.
+
+**2. A long first touch is silent, and then plays all its tunes at once, loudly.**
+
+- Input: on a touch screen, at the welcome of Village 4021, turn the sound on and close the tab. Open the game in a new tab, and make the first touch a 10-second hold on the button. Lift the finger.
+- Right answer: the browser allows no sound until that finger lifts, so the tunes of those weeks are missed. A tune belongs to the week of its spill, and the same hold after one tap on the picture peaks at 0.27 of full scale.
+- It did: played 13 tunes together as the finger lifted, peaking at 0.93, which is 11 dB louder. After a 20-second hold it played 24, and peaked at 1.68, past where sound clips. After 5 seconds it peaked at 0.47.
+
+### Gaps, for the owner to decide
+
+- **An upright phone can hide the advice, and part of the button.** At 390×664, about what's left of a 390×844 phone under its browser's bars, the advice is wholly below the screen, even when it says that the voyage is lost. At 375×553 only the top 34 of the button's 88 pixels show, without its words. At 320×454 none of it does. README.md only promises these together on a phone on its side.
+- **A double tap on "Back" sets the paused voyage flying.** At 390×800 and 390×664, with a logbook entry open, the second tap lands on the engine, which has taken that place. The engine fired and the clock ran on. The ending's own buttons wait a second for such a thumb.
+- **High contrast blanks the almanac's bars.** With `forced-colors: active`, harvests and weddings keep their words and icons but have no edges, so it's hard to see when one starts or ends. The dot for the tilt and the button's outline go too.
+
 ## 2027-01-09, at a83b923
 
 Two bugs, both in keeping a voyage, and both needing an unusual second tab. None was found in the rules of flight.
