@@ -43,6 +43,16 @@ pub fn take_up(flight: Flight) -> Bool {
       }
   }
 
+  // Weeks that were flown since engines stayed warm are never priced again, and the page from
+  // before then can't put another voyage in their place.
+  claim if old @voyage.ship.week > old @voyage.ship.warm_from {
+    if flight.warm_from is none {
+      @voyage == old @voyage and @id == old @id
+    } else if flight.id == old @id {
+      @voyage.ship.warm_from == old @voyage.ship.warm_from
+    }
+  }
+
   if flight.id != @id or flight.village != @voyage.number {
     @voyage = flight.replay()
     @id = flight.id

@@ -1,11 +1,12 @@
 // Here `store` stands for a tab that has had its page open since before engines stayed warm. Its
 // keys are written out, since that page can't be changed.
-import test_tabs { BrowserTab, css, open_tab, wait }
-import ./logbook { listed }
-import ./playing { expect_paused_at, gauges, open_with, shown, wait_weeks }
+import random
+import test_tabs { BrowserTab, css, open_blank_tab, open_tab, wait }
+import ./logbook { arrived, listed }
+import ./playing { expect_paused_at, gauges, open_with, shown, start_burning, wait_weeks }
 import ./rules/flight { old_json }
 import ./rules/sealed { sealed }
-import ./rules/voyage { is_held_with_taps, played }
+import ./rules/voyage { is_held_steadily, is_held_with_taps, played }
 
 with test_tabs
 
@@ -53,5 +54,68 @@ test "an old tab's New village doesn't throw away a voyage that's coasting home"
     expect_paused_at(tab, 0, 2_990)
     expect shown(tab, "#date").ends_with("Year 72") and shown(tab, "#spills") == "176"
     expect listed(tab) == []
+  }
+}
+
+fn old_tab_logs(tab: BrowserTab, id: Str, weeks: Int, is_held: fn(Int) -> Bool, spills: Int) {
+  entry = `{"place":1,"flight":` + old_json(id, weeks, is_held) + `,"spills":` + "{spills}}"
+  tab.store(:local, "logbook/{id}", sealed(entry))
+}
+
+// All that an old tab can do to what the browser holds. It knows the voyage as "kept".
+type Meddling =
+  | fly_on
+  | fly_another_way
+  | end_it
+  | start_anew
+  | fly_anew
+  | fail_to_keep
+  | trim_logbook
+
+fn meddle(tab: BrowserTab, meddling: Meddling, weeks: Int) {
+  match meddling {
+    :fly_on => old_tab_keeps(tab, old_json("kept", weeks + 3, _ => true))
+    :fly_another_way => old_tab_keeps(tab, old_json("kept", weeks + 3, week => week % 2 == 0))
+    :end_it => {
+      old_tab_keeps(tab, old_json("kept", 1951, _ => false))
+      old_tab_logs(tab, "kept", 1951, _ => false, 0)
+    }
+    :start_anew => old_tab_keeps(tab, old_json("next", 0, _ => false))
+    :fly_anew => old_tab_keeps(tab, old_json("next", 6, _ => true))
+    :fail_to_keep => tab.store(:local, "voyage", none)
+    :trim_logbook => tab.store(:local, "logbook/steady", none)
+  }
+}
+
+test "once a week has been flown here, nothing that an old tab does changes the voyage or the logbook" {
+  set_time_limit(5m)
+  var tab = open_blank_tab(), rng = random.new(each(1, 2)), weeks = 0
+  old_tab_logs(tab, "steady", 4041, is_held_steadily, 120)
+  old_tab_keeps(tab, old_json("kept", 0, _ => false))
+  tab.visit("/")
+  var meddlings = Meddling.all[..] + Meddling.all
+  rng.shuffle(edit meddlings)
+  for meddling in meddlings {
+    if weeks == 0 or rng.chance(0.5) {
+      // A reload leaves no part of a week over, so these are just 3.
+      tab.reload()
+      start_burning(tab, 3)
+      tab.press("p")
+      tab.key_up("space")
+      weeks += 3
+    }
+
+    // The game may not even be open in another tab at the time.
+    is_closed = rng.chance(0.5)
+    if is_closed {
+      tab.close()
+      tab = open_blank_tab()
+    }
+
+    meddle(tab, meddling, weeks)
+    if is_closed { tab.visit("/") }
+    unbroken = played(4021, weeks, _ => true)
+    expect_paused_at(tab, unbroken.ship.tilt(), unbroken.ship.fuel)
+    expect listed(tab) == [arrived] and not tab.is_visible(unkept)
   }
 }
