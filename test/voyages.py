@@ -72,7 +72,7 @@ with open_page(address + "?village=4021", PILOT + "localStorage['fewest-spills']
     flybys = [f"Village {village}, 0 spills We flew past in Year 38, at 40.0 km/s" for village in 10 * [1, 0]]
     expect(logbook(tab), flybys + [ARRIVED], "After 22 voyages")
     expect(shown(tab, "#best"), "Best arrival: 30 spills", "After 22 voyages")
-    stored = tab.evaluate("Object.keys(localStorage).filter(key => key.startsWith('logbook/')).length")
+    stored = tab.evaluate("Object.keys(localStorage).filter(key => key.startsWith('entries/')).length")
     expect(stored, 21, "For the count of entries in storage")
 
 # A page test can fill its storage, but can't have the browser refuse even to read it.

@@ -31,6 +31,7 @@ pub fn begin_anew(village: VillageNumber?) {
 
 // Takes up a voyage that was kept. Returns false if it's this one, but isn't a way on from here.
 pub fn take_up(flight: Flight) -> Bool {
+  proved require not flight.would_spoil(@id, @voyage.ship)
   claim if flight.id != old @id { result and @voyage == flight.replay() }
 
   // Whatever the browser holds, it can't take this voyage back.
@@ -66,7 +67,8 @@ pub fn take_up(flight: Flight) -> Bool {
     return true
   }
 
-  // A tab that has been open since before engines stayed warm has flown on, at its own prices.
+  // A tab that has been open since before engines stayed warm has flown on, at its own prices,
+  // before any other did.
   later = flight.replay()
   if not later.undoes_nothing_of(@voyage) { return false }
   @voyage = later

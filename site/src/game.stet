@@ -4,6 +4,7 @@ import widgets/toasts
 import ./current
 import ./keeping
 import ./logbook
+import ./old_tabs
 import ./rules/flight { Flight }
 import ./rules/village_number { VillageNumber }
 import ./rules/voyage { Voyage }
@@ -139,6 +140,7 @@ pub fn catch_up() {
 }
 
 live other_tabs = storage.watch(keeping.storage_key, on.outside_change: catch_up())
+live other_old_tabs = storage.watch(old_tabs.voyage_key, on.outside_change: catch_up())
 
 task catch_up_on_return {
   loop {
@@ -182,6 +184,11 @@ fn pass_time(weeks: F64) {
     current.pass_week(@is_held or @has_fresh_press)
     @has_fresh_press = false
     keeping.keep()
+    if keeping.is_kept and not old_tabs.are_shut_out() {
+      logbook.move_old_entries()
+      old_tabs.shut_out()
+    }
+
     if not current.voyage.ship.is_under_way() {
       stop(:ended)
       logbook.bring_up_to_date()

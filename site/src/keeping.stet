@@ -1,8 +1,10 @@
 // Keeps the voyage in the browser, where all its tabs share it.
 import ./current
+import ./old_tabs
 import ./rules/flight { Flight }
 
-pub const storage_key = "voyage"
+// It's no longer than the old tabs' key, so that even a full browser can move a voyage here.
+pub const storage_key = "flight"
 
 pub type Finding = nothing_new | taken_up | damaged
 
@@ -17,14 +19,28 @@ var last_seen: Text? = none
 
 pub live is_kept = @standing == :kept
 
+// What an old tab has saved is the later, since `keep` removes it.
+fn kept_text() -> Text? {
+  own = Storage.get(:local, storage_key)
+  if old_tabs.are_shut_out() { return own }
+  theirs = Storage.get(:local, old_tabs.voyage_key) else return own
+  ours = Flight.read(own else return theirs) else return theirs
+  if Flight.read(theirs) is some(flight) and flight.would_spoil(ours.id, ours.ship()) {
+    own
+  } else {
+    theirs
+  }
+}
+
 // Takes up the voyage that's kept, if that has changed.
 pub fn look() -> Finding {
-  text = Storage.get(:local, storage_key)
+  text = kept_text()
   if text == @last_seen { return :nothing_new }
   is_only_copy = @standing != :kept and current.voyage.ship.is_in_mid_flight()
   @last_seen = text
   @standing = :unkept
   flight = Flight.read(text else return :nothing_new) else return :damaged
+  if flight.would_spoil(current.id, current.voyage.ship) { return :nothing_new }
   if is_only_copy and flight.id != current.id {
     if flight.ship().is_in_mid_flight() { @standing = :displaced }
     return :nothing_new
@@ -32,13 +48,20 @@ pub fn look() -> Finding {
 
   if not current.take_up(flight) { return :nothing_new }
   @standing = :kept
+
+  // An old tab could still spoil its own key. Without room for a copy, the voyage just stays there.
+  if Storage.get(:local, storage_key) != text { _ = Storage.set(:local, storage_key, text) }
   :taken_up
 }
 
 pub fn keep() {
   if @standing == :displaced { return }
   text = Flight.of(current.id, current.voyage).write()
-  if Storage.set(:local, storage_key, text) {
+  had_room = Storage.set(:local, storage_key, text)
+
+  // This comes second, so that other tabs never find nothing kept. It may make the room.
+  _ = Storage.set(:local, old_tabs.voyage_key, none)
+  if had_room or Storage.set(:local, storage_key, text) {
     @standing = :kept
     @last_seen = text
   } else {

@@ -49,7 +49,7 @@ test "a reload keeps the welcome's village, and doesn't bring back one that was 
 test "a voyage that's taken up is drawn as it stands, with its lamp hanging at the tilt" {
   tab = open_blank_tab()
   tab.set_reduced_motion(true)
-  tab.store(:local, "voyage", Flight.of("kept", played(4021, 45, _ => true)).write())
+  tab.store(:local, storage_key, Flight.of("kept", played(4021, 45, _ => true)).write())
   tab.visit("/")
   wait(100ms)
   expect color(tab, 370.0, -333.0) == lamplight
@@ -172,7 +172,7 @@ fn old_taps(taps: Int) -> Text { old_text(2 * taps, week => week % 2 == 0) }
 
 test "an old voyage gets no fuel back, and its next lighting is free in every tab" {
   first = open_blank_tab()
-  first.store(:local, storage_key, old_taps(10))
+  first.store(:local, old_tabs.voyage_key, old_taps(10))
   first.visit("/")
   second = open_tab("/")
   expect_paused_at(first, 0, 32_880)
@@ -183,14 +183,14 @@ test "an old voyage gets no fuel back, and its next lighting is free in every ta
 
 test "a tab follows one that still has the old page, and gives back none of what that spent" {
   tab = open_blank_tab()
-  tab.store(:local, storage_key, old_taps(5))
+  tab.store(:local, old_tabs.voyage_key, old_taps(5))
   tab.visit("/")
-  tab.store(:local, storage_key, old_taps(10))
+  tab.store(:local, old_tabs.voyage_key, old_taps(10))
   expect_paused_at(tab, 0, 32_880)
 
   // The same presses would be cheaper if the engine had always stayed warm.
   cheaper = played(4021, 22, it => it.ship.week % 2 == 0)
-  tab.store(:local, storage_key, Flight.of("old", cheaper).write())
+  tab.store(:local, old_tabs.voyage_key, Flight.of("old", cheaper).write())
   expect_paused_at(tab, 0, 32_880)
 }
 

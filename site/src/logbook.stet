@@ -2,9 +2,11 @@
 // other.
 import storage
 import ./current
+import ./old_tabs
 import ./rules/logbook { Logged, best_of, worth_keeping }
 
-const key_prefix = "logbook/"
+// It's no longer than the old tabs' prefix, so that moving an entry takes no room.
+const key_prefix = "entries/"
 const no_record: Int? = none
 
 var stored: List<Logged> = []
@@ -21,19 +23,51 @@ pub live fewest_spills = @record.value
 pub live has_lost_current = @unkept.any(entry => entry.flight.id == current.id)
 
 live other_tabs = storage.watch(key_prefix, on.outside_change: read_again())
+live other_old_tabs = storage.watch(old_tabs.logbook_prefix, on.outside_change: read_again())
 
 fn key_of(entry: Logged) -> Text { "{key_prefix}{entry.flight.id}" }
 
-pub fn read_again() {
+fn old_key_of(entry: Logged) -> Text { "{old_tabs.logbook_prefix}{entry.flight.id}" }
+
+fn entries_under(prefix: Str) -> List<Logged> {
   var found = List<Logged>()
   for key in Storage.keys(:local) {
-    if not key.starts_with(key_prefix) { continue }
+    id = key.strip_prefix(prefix) else continue
     entry = Logged.read(Storage.get(:local, key) else continue) else continue
-    if key == key_of(entry) { found.push(entry) }
+    if id == entry.flight.id { found.push(entry) }
+  }
+
+  found
+}
+
+pub fn read_again() {
+  var found = entries_under(key_prefix)
+  if not old_tabs.are_shut_out() {
+    for entry in entries_under(old_tabs.logbook_prefix) {
+      // An old tab can end a voyage that isn't its to end, which would take the true entry's place.
+      flight = entry.flight
+      if flight.id == current.id and flight.would_spoil(current.id, current.voyage.ship) {
+        _ = Storage.set(:local, old_key_of(entry), none)
+      } else if not found.any(own => own.flight.id == flight.id) {
+        found.push(entry)
+      }
+    }
   }
 
   @unkept.retain(mine => not found.any(entry => entry.flight.id == mine.flight.id))
   @stored = found
+}
+
+// Takes the entries that earlier pages wrote out of their tabs' reach, just as they were written.
+pub fn move_old_entries() {
+  read_again()
+  for entry in @stored {
+    text = Storage.get(:local, old_key_of(entry)) else continue
+    _ = Storage.set(:local, old_key_of(entry), none)
+    if not Storage.set(:local, key_of(entry), text) { @unkept.push(entry) }
+  }
+
+  read_again()
 }
 
 // Gives the current voyage its entry, if it has ended and has none.
@@ -54,7 +88,8 @@ pub fn bring_up_to_date() {
 fn forget_old_entries() {
   kept = worth_keeping(@stored)
   for entry in @stored {
-    if not kept.has(entry) { _ = Storage.set(:local, key_of(entry), none) }
+    if kept.has(entry) { continue }
+    for key in [key_of(entry), old_key_of(entry)] { _ = Storage.set(:local, key, none) }
   }
 
   @stored = kept

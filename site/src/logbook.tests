@@ -1,4 +1,5 @@
 import test_tabs { BrowserTab, css, open_blank_tab, open_tab }
+import ./keeping
 import ./playing { gauges, open_with, shown, wait_weeks }
 import ./rules/flight { Flight, old_json }
 import ./rules/voyage { Voyage, flown_steadily, is_held_steadily, is_held_with_taps, played }
@@ -16,7 +17,7 @@ pub fn listed(tab: BrowserTab) -> List<Text> {
 // Has the tab fly the last weeks of a voyage whose engine has gone out by then.
 pub fn finish(tab: BrowserTab, id: Str, voyage: Voyage) {
   nearly = played(voyage.number, voyage.ship.week - 2, it => voyage.presses[it.ship.week])
-  tab.store(:local, "voyage", Flight.of(id, nearly).write())
+  tab.store(:local, keeping.storage_key, Flight.of(id, nearly).write())
   tab.press("p")
   wait_weeks(4)
   expect tab.is_visible(css(".arrival"))
@@ -59,7 +60,7 @@ test "a damaged entry is left out, and so is a damaged voyage, but the other ent
   tab.press("space")
   wait_weeks(3)
   tab.press("p")
-  for key in ["voyage", "logbook/dark"] {
+  for key in [keeping.storage_key, "{key_prefix}dark"] {
     tab.store(:local, key, tab.stored(:local, key)?.replace("x", "-"))
   }
 
@@ -72,7 +73,7 @@ test "a damaged entry is left out, and so is a damaged voyage, but the other ent
 
 test "an entry that there's no room for is listed for now, and kept once there is" {
   tab = open_blank_tab()
-  tab.store(:local, "voyage", Flight.of("steady", flown_steadily(4021)).write())
+  tab.store(:local, keeping.storage_key, Flight.of("steady", flown_steadily(4021)).write())
   tab.set_storage_full(true)
   tab.visit("/")
   expect listed(tab) == [arrived] and tab.is_visible("This voyage won't be kept.")
@@ -81,7 +82,7 @@ test "an entry that there's no room for is listed for now, and kept once there i
   tab.set_storage_full(false)
   tab.reload()
   expect listed(tab) == [arrived] and not tab.is_visible("This voyage won't be kept.")
-  expect tab.stored(:local, "logbook/steady") is not none
+  expect tab.stored(:local, "{key_prefix}steady") is not none
 }
 
 // The checksums are the ones that the old page wrote.

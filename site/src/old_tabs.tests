@@ -2,11 +2,12 @@
 // keys are written out, since that page can't be changed.
 import random
 import test_tabs { BrowserTab, css, open_blank_tab, open_tab, wait }
+import ./keeping
 import ./logbook { arrived, listed }
 import ./playing { expect_paused_at, gauges, open_with, shown, start_burning, wait_weeks }
-import ./rules/flight { old_json }
+import ./rules/flight { Flight, old_json }
 import ./rules/sealed { sealed }
-import ./rules/voyage { is_held_steadily, is_held_with_taps, played }
+import ./rules/voyage { Voyage, flown_steadily, is_held_steadily, is_held_with_taps, played }
 
 with test_tabs
 
@@ -118,4 +119,105 @@ test "once a week has been flown here, nothing that an old tab does changes the 
     expect_paused_at(tab, unbroken.ship.tilt(), unbroken.ship.fuel)
     expect listed(tab) == [arrived] and not tab.is_visible(unkept)
   }
+}
+
+test "a voyage that an old tab has logged still gets its true entry" {
+  set_time_limit(3m)
+  tab = open_after_tapping(3_780)
+  meddle(tab, :end_it, 0)
+  expect listed(tab) == []
+  tab.press("p")
+  wait(1s)
+  tab.reload()
+  expect listed(tab) == ["Village 4021, 176 spills Best Home at last, in Year 74"]
+}
+
+// The page that came between the two had warm engines, but still used the old page's keys.
+fn later_page_keeps(tab: BrowserTab, id: Str, voyage: Voyage) {
+  tab.store(:local, "voyage", Flight.of(id, voyage).write())
+}
+
+test "a voyage from either earlier page is found as it was, and flies on" {
+  set_time_limit(3m)
+  tab = open_blank_tab()
+  fuel_left = each(20_200, 20_390)
+  if fuel_left == 20_200 {
+    old_tab_keeps(tab, old_json("kept", 20 * 52, is_held_steadily))
+  } else {
+    later_page_keeps(tab, "kept", flown_steadily(4021, last_week: 20 * 52))
+  }
+
+  tab.visit("/")
+  expect_paused_at(tab, 0, fuel_left)
+  expect shown(tab, "#spills") == "50"
+  start_burning(tab, 1)
+  tab.reload()
+  expect_paused_at(tab, 2, fuel_left - 2)
+}
+
+test "until a week is flown here, an earlier page's voyages and entries are followed" {
+  set_time_limit(3m)
+  tab = open_tab("/")
+  old_tab_logs(tab, "steady", 4041, is_held_steadily, 120)
+  old_tab_keeps(tab, old_json("first", 3, _ => true))
+  expect_paused_at(tab, 6, 32_978)
+  expect listed(tab) == [arrived]
+
+  for (id, weeks, tilt, fuel_left) in [
+    ("next", 6, 12, 32_948), ("next", 11, 17, 32_873), ("last", 3, 6, 32_978),
+  ] {
+    later_page_keeps(tab, id, played(4021, weeks, _ => true))
+    expect_paused_at(tab, tilt, fuel_left)
+    tab.reload()
+    expect_paused_at(tab, tilt, fuel_left)
+  }
+}
+
+test "a voyage that has had a warm engine is safe from an old tab as soon as it's opened" {
+  set_time_limit(3m)
+  tab = open_blank_tab()
+  later_page_keeps(tab, "kept", played(4021, 6, _ => true))
+  tab.visit("/")
+  for meddling in Meddling.all {
+    meddle(tab, meddling, 6)
+    tab.reload()
+    expect_paused_at(tab, 12, 32_948)
+    expect listed(tab) == []
+  }
+}
+
+test "an old voyage doesn't come back once it's abandoned, or damaged, or can't be kept" {
+  tab = open_blank_tab()
+  old_tab_keeps(tab, old_json("kept", 6, _ => true))
+  tab.visit("/")
+  match each("abandoned", "damaged", "not kept") {
+    "abandoned" => {
+      tab.click("Start over")
+      tab.click("Abandon it")
+    }
+    "damaged" => {
+      start_burning(tab, 3)
+      tab.press("p")
+      meddle(tab, :fly_another_way, 6)
+      tab.store(:local, keeping.storage_key, "")
+    }
+    else => {
+      tab.set_storage_full(true)
+      start_burning(tab, 3)
+    }
+  }
+
+  tab.reload()
+  expect tab.is_visible(css(".welcome"))
+}
+
+test "after storage is cleared, an old tab neither replaces the voyage nor stops it being kept" {
+  tab = open_with(played(4021, 6, _ => true))
+  for key in tab.stored_keys(:local) { tab.store(:local, key, none) }
+  meddle(tab, each(Meddling.all), 6)
+  expect_paused_at(tab, 12, 32_948)
+  start_burning(tab, 5)
+  tab.reload()
+  expect_paused_at(tab, 17, 32_873)
+  expect listed(tab) == []
 }

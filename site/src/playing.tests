@@ -1,5 +1,6 @@
 // Steps that the page tests share.
 import test_tabs { BrowserTab, css, open_blank_tab, wait }
+import ./keeping
 import ./rules/flight { Flight }
 import ./rules/voyage { Voyage }
 
@@ -37,7 +38,7 @@ pub fn expect_paused_at(tab: BrowserTab, tilt: Int, fuel_left: Int) {
 // Opens the page in a browser that has kept this voyage.
 pub fn open_with(voyage: Voyage) -> BrowserTab {
   tab = open_blank_tab()
-  tab.store(:local, "voyage", Flight.of("kept", voyage).write())
+  tab.store(:local, keeping.storage_key, Flight.of("kept", voyage).write())
   tab.visit("/")
   tab
 }

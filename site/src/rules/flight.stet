@@ -39,6 +39,13 @@ pub fn Flight.presses(self) -> List<Bool> {
 // Otherwise fuel would come back, and a voyage that ran dry could end another way.
 pub fn Flight.first_warm_week(self) -> Int { @warm_from else @presses().size }
 
+// Whether this may not take the place of the voyage with that id and ship. The page from before
+// engines stayed warm gets the weeks flown since then wrong, and may even think that they ended it.
+pub fn Flight.would_spoil(self, id: Str, ship: Ship) -> Bool {
+  ship.week > ship.warm_from
+    and (@warm_from is none or (@id == id and @warm_from != ship.warm_from))
+}
+
 // This is much quicker than flying the village too.
 pub fn Flight.ship(self) -> Ship {
   claim result == after_presses(Ship(warm_from: @first_warm_week()), @presses())

@@ -97,9 +97,11 @@ pub fn Voyage.pass_week(edit self, is_held: Bool) {
 // Flies these weeks, or as many of them as come before the end.
 pub fn Voyage.fly_on(edit self, presses: [Bool]) {
   claim self == after_weeks(old self, presses)
+  claim @ship.warm_from == old @ship.warm_from
 
   for week, is_held in presses {
     invariant self == after_weeks(old self, presses[..week])
+    invariant @ship.warm_from == old @ship.warm_from
 
     if @ship.is_under_way() { @pass_week(is_held) }
   }

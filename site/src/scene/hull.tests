@@ -1,4 +1,5 @@
 import test_tabs { BrowserTab, TestColor, open_blank_tab, wait }
+import ../keeping
 import ../playing { fuel, shown, start_burning, wait_weeks }
 import ../rules/flight { Flight }
 import ../rules/voyage { played }
@@ -78,7 +79,7 @@ test "the glow ends with the voyage" {
   tab = open_village()
   tab.store(
     :local,
-    "voyage",
+    keeping.storage_key,
     Flight.of("kept", played(4021, 1950, it => it.ship.week == 1948)).write(),
   )
   wait(100ms)
