@@ -4,7 +4,7 @@ import sys, time
 
 sys.dont_write_bytecode = True
 from support.chromium import open_page, serve_site
-from support.playing import STEPPED_CLOCK, expect, pass_weeks, shown
+from support.playing import STEPPED_CLOCK, expect, finger, mouse, pass_weeks, shown, space
 
 # `loudest` and `shrillest` are the most that's been heard, in all and above the engine's hum.
 LISTEN = """
@@ -45,25 +45,6 @@ localStorage.setItem('sound', 'true');
   window.requestAnimationFrame = then => nextFrame(time => then(time / 20));
 }
 """
-
-
-def on_button(tab):
-    button = tab.evaluate("document.querySelector('#burn').getBoundingClientRect().toJSON()")
-    return {"x": button["x"] + 30, "y": button["y"] + 30}
-
-
-def finger(tab, is_down):
-    kind, points = ("touchStart", [on_button(tab)]) if is_down else ("touchEnd", [])
-    tab.call("Input.dispatchTouchEvent", type=kind, touchPoints=points)
-
-
-def mouse(tab, is_down):
-    kind = "mousePressed" if is_down else "mouseReleased"
-    tab.call("Input.dispatchMouseEvent", type=kind, button="left", clickCount=1, **on_button(tab))
-
-
-def space(tab, is_down):
-    tab.call("Input.dispatchKeyEvent", type="keyDown" if is_down else "keyUp", key=" ")
 
 
 def click(tab, name):

@@ -16,16 +16,14 @@ def serve_site():
     return "http://%s:%d/" % server.server_address
 
 
-class Tab:
+class Browser:
     def __init__(self, commands, replies):
         self.commands, self.replies = commands, replies
-        self.unread, self.last_id, self.session = b"", 0, {}
-        target = self.call("Target.createTarget", url="about:blank")
-        self.session = self.call("Target.attachToTarget", flatten=True, **target)
+        self.unread, self.last_id = b"", 0
 
-    def call(self, method, **params):
+    def call(self, method, session={}, **params):
         self.last_id += 1
-        command = {"id": self.last_id, "method": method, "params": params, **self.session}
+        command = {"id": self.last_id, "method": method, "params": params, **session}
         os.write(self.commands, json.dumps(command).encode() + b"\0")
         while True:
             while b"\0" not in self.unread:
@@ -34,6 +32,22 @@ class Tab:
             reply = json.loads(message)
             if reply.get("id") == self.last_id:
                 return reply["result"] if "result" in reply else sys.exit(f"{method}: {reply}")
+
+    def open_tab(self, address, first_script):
+        tab = Tab(self, self.call("Target.createTarget", url="about:blank")["targetId"])
+        tab.call("Page.enable")
+        tab.call("Page.addScriptToEvaluateOnNewDocument", source=first_script)
+        tab.visit(address)
+        return tab
+
+
+class Tab:
+    def __init__(self, browser, target):
+        self.browser = browser
+        self.session = browser.call("Target.attachToTarget", flatten=True, targetId=target)
+
+    def call(self, method, **params):
+        return self.browser.call(method, self.session, **params)
 
     def evaluate(self, script):
         reply = self.call("Runtime.evaluate", expression=script, returnByValue=True)
@@ -53,7 +67,7 @@ class Tab:
 
 
 @contextlib.contextmanager
-def open_page(address, first_script):
+def open_page(address, first_script, more_flags=()):
     """A new browser on the page, which has had no press yet. `first_script` runs before it."""
     names = [os.environ.get("CHROME_PATH"), os.environ.get("CHROME")]
     names += ["chrome-headless-shell", "chromium", "chromium-browser", "google-chrome"]
@@ -73,17 +87,13 @@ def open_page(address, first_script):
         flags = ["--headless", "--no-sandbox", "--remote-debugging-pipe", "--window-size=1280,900"]
         flags += ["--autoplay-policy=document-user-activation-required", "--mute-audio"]
         browser = subprocess.Popen(
-            [program, f"--user-data-dir={profile}", *flags],
+            [program, f"--user-data-dir={profile}", *flags, *more_flags],
             preexec_fn=connect, close_fds=False, stderr=subprocess.DEVNULL,
         )
         os.close(its_input)
         os.close(its_output)
         try:
-            tab = Tab(commands, replies)
-            tab.call("Page.enable")
-            tab.call("Page.addScriptToEvaluateOnNewDocument", source=first_script)
-            tab.visit(address)
-            yield tab
+            yield Browser(commands, replies).open_tab(address, first_script)
         finally:
             browser.terminate()
             browser.wait()

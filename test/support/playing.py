@@ -32,6 +32,20 @@ def point_on(tab, selector):
     return {"x": box["x"] + 30, "y": box["y"] + 15}
 
 
+def finger(tab, is_down):
+    kind, points = ("touchStart", [point_on(tab, "#burn")]) if is_down else ("touchEnd", [])
+    tab.call("Input.dispatchTouchEvent", type=kind, touchPoints=points)
+
+
+def mouse(tab, is_down):
+    kind = "mousePressed" if is_down else "mouseReleased"
+    tab.call("Input.dispatchMouseEvent", type=kind, button="left", clickCount=1, **point_on(tab, "#burn"))
+
+
+def space(tab, is_down):
+    tab.call("Input.dispatchKeyEvent", type="keyDown" if is_down else "keyUp", key=" ")
+
+
 def expect(found, wanted, when):
     if found != wanted:
         sys.exit(f"{when}, the page has {found} and not {wanted}.")
