@@ -1,9 +1,9 @@
 #!/usr/bin/env python3
 """Works the engine through Chromium's accessibility tree, which a page test can't reach."""
-import sys
+import random, sys
 
 sys.dont_write_bytecode = True
-from support.chromium import serve_site
+from support.chromium import open_page, serve_site
 from support.playing import STEPPED_CLOCK, expect, finger, mouse, pass_weeks, shown, space
 from support.switch import open_with_switch
 
@@ -35,3 +35,49 @@ for work in [space, mouse, finger]:
         expect(engine(tab), ("12°", "32,948", "Let go to level out"), f"With the {work.__name__} held")
         work(tab, False)
         expect_level_after_six_weeks_burn(tab, f"After the {work.__name__} was let go")
+
+
+def bare_click(tab):
+    tab.evaluate("document.querySelector('#burn').click()")
+
+
+def mix_moves(tab, click):
+    """Checks what holds the button after each of many moves, and returns what the engine did."""
+    rng, moves, seen = random.Random(1), [], []
+    down, holding, is_clicked_on = [], [], False
+    for _ in range(150):
+        move = rng.choice(3 * ["click", "week"] + 2 * ["tap"] + ["press", "blur"] + len(down) * ["lift", "lift"])
+        moves.append(move)
+        free = [work for work in [space, mouse, finger] if work not in down]
+        if move == "click":
+            click()
+            is_clicked_on = not is_clicked_on and not holding
+        elif move == "blur":
+            tab.evaluate("dispatchEvent(new Event('blur'))")
+            holding, is_clicked_on = [], False
+        elif move == "lift":
+            work = down.pop(0)
+            work(tab, False)
+            holding = [other for other in holding if other != work]
+        elif move in ["tap", "press"] and free:
+            work, is_clicked_on = rng.choice(free), False
+            work(tab, True)
+            if move == "tap":
+                work(tab, False)
+            else:
+                down, holding = down + [work], holding + [work]
+
+        pass_weeks(tab, int(move == "week"))
+        words = "Click again to level out" if is_clicked_on else "Let go to level out" if holding else "or hold Space"
+        expect(shown(tab, "#burn small"), words, f"After {moves[-12:]}")
+        seen.append(engine(tab))
+
+    return seen
+
+
+# Among presses and taps of every kind, the switch does just what a script's bare click does.
+with open_page(address, STEPPED_CLOCK) as tab:
+    with_bare_clicks = mix_moves(tab, lambda: bare_click(tab))
+
+with open_with_switch(address, STEPPED_CLOCK) as (tab, press_switch):
+    expect(mix_moves(tab, press_switch), with_bare_clicks, "With the switch")
