@@ -36,6 +36,18 @@ for work in [space, mouse, finger]:
         work(tab, False)
         expect_level_after_six_weeks_burn(tab, f"After the {work.__name__} was let go")
 
+# A tap stays a tap, even where the mouse has no pressure and names no device, like the switch's.
+NO_DEVICES = "delete PointerEvent.prototype.persistentDeviceId;"
+for work, first_script in [(finger, ""), (mouse, ""), (mouse, NO_DEVICES)]:
+    with open_page(address, STEPPED_CLOCK + first_script) as tab:
+        work(tab, True)
+        work(tab, False)
+        pass_weeks(tab, 10)
+        expect(engine(tab), ("0°", "32,988", "or hold Space"), f"After a tap of the {work.__name__}")
+        work(tab, True)
+        pass_weeks(tab, 6)
+        expect(shown(tab, "#tilt"), "12°", f"With the {work.__name__} held")
+
 
 def bare_click(tab):
     tab.evaluate("document.querySelector('#burn').click()")
