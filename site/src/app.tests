@@ -1,9 +1,10 @@
 import random
-import test_tabs { BrowserTab, css, open_blank_tab, open_tab, role, wait }
+import test_tabs { BoundingBox, BrowserTab, css, open_blank_tab, open_tab, role, wait }
 import ./logbook { listed, open_with_two_entries }
-import ./playing { expect_paused_at, fuel, is_burning, shown, start_burning, wait_weeks }
+import ./playing { expect_paused_at, fuel, is_burning, open_with, shown, start_burning, wait_weeks }
 import ./rules/chronicle { lines_of }
-import ./rules/voyage { played }
+import ./rules/voyage { Voyage, flown_steadily, played }
+import ./views/almanac { expect_labels_cover_nothing }
 
 with test_tabs
 
@@ -140,7 +141,7 @@ fn expect_instruments_in_view(tab: BrowserTab, width: Int, height: Int) {
   }
 
   // None of them gets there by being squashed or cut off.
-  expect tab.bounding_box(css("canvas")).height >= 0.4 * F64(height)
+  expect tab.bounding_box(css("canvas")).height >= 0.4 * F64(min(width, height))
   expect is_inside(tab, "#advice", ".forecast") and is_inside(tab, "#burn small", "#burn")
   expect not tab.overflows_horizontally(css(".gauges, .gauges > div, #burn, html"))
 }
@@ -175,6 +176,32 @@ test "every low, wide screen shows all that a pilot needs" {
       expect weeks > 0 or is_inside(tab, ".welcome", ".stage")
     }
   }
+}
+
+fn expect_all_in_view_upright(tab: BrowserTab, width: Int, height: Int) {
+  tab.resize(width, height)
+  expect_instruments_in_view(tab, width, height)
+  expect_labels_cover_nothing(tab)
+  expect tab.bounding_box(css("#burn")).height >= 56.0 and is_inside(tab, "#burn strong", "#burn")
+  expect tab.count(css(".welcome")) == 0 or is_inside(tab, ".welcome", ".stage")
+}
+
+test "an upright phone shows all that a pilot needs, at the start and in Years 13 and 30" {
+  set_time_limit(3m)
+  (width, height) = each((390, 664), (375, 553), (360, 553))
+  var places = List<BoundingBox>()
+  for voyage in [
+    Voyage(4021),
+    flown_steadily(4021, last_week: 12 * 52 + 20),
+    played(4021, 29 * 52 + 20, _ => true),
+  ] {
+    tab = open_with(voyage)
+    expect_all_in_view_upright(tab, width, height)
+    places.push(tab.bounding_box(css("#burn")))
+    tab.close()
+  }
+
+  expect places.all(place => place == places[0])
 }
 
 type Move = hold | click | pause | leave | think_again | toggle_sound | toggle_view

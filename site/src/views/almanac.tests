@@ -65,7 +65,7 @@ test "a cake falls while its wedding is on the line marked now" {
   expect wedding.x <= tab.bounding_box(css(".now")).x <= wedding.x + wedding.width
 }
 
-fn expect_labels_cover_nothing(tab: BrowserTab) {
+pub fn expect_labels_cover_nothing(tab: BrowserTab) {
   now = tab.bounding_box(css(".now")).x
   dot = tab.bounding_box(css(".now b"))
   ahead = tab.bounding_boxes(css(".occasion")).filter(box => box.x + box.width >= now)
