@@ -204,6 +204,27 @@ test "an upright phone shows all that a pilot needs, at the start and in Years 1
   expect places.all(place => place == places[0])
 }
 
+// The sizes lie on both sides of each one at which the layout changes, and include squares.
+test "every upright screen shows all that a pilot needs, and the advice doesn't move the button" {
+  set_time_limit(5m)
+  var places = Map<(Int, Int), BoundingBox>()
+
+  // A burn brings up the longest advice.
+  for weeks in [0, 20] {
+    tab = open_with(played(4021, weeks, _ => true))
+    tab.set_frame_rate(4)
+    for width in [360, 412, 480, 544, 545, 560, 577, 768, 896, 897, 1100] {
+      for height in Set.of([553, 577, 664, 736, 737, 844, 1366].map(it => max(it, width))) {
+        expect_all_in_view_upright(tab, width, height)
+        place = tab.bounding_box(css("#burn"))
+        expect places.get_or_insert((width, height), place) == place
+      }
+    }
+
+    tab.close()
+  }
+}
+
 type Move = hold | click | pause | leave | think_again | toggle_sound | toggle_view
 
 fn make_move(tab: BrowserTab, move: Move) {
