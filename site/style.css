@@ -80,19 +80,47 @@ aside > section { border: 1px solid var(--rule); border-radius: var(--panel-radi
 
 @media (max-width: 56rem) {
   main {
+    --stage-height: min(68vw, 56dvh);
     grid-template: "header" "stage" "console" "side" / minmax(0, 1fr);
     height: auto;
     padding: 0.4rem 0.5rem 1rem;
   }
 
-  .stage { height: min(68vw, 56dvh) }
+  .stage { height: var(--stage-height) }
 
   /* A toast lies over the foot of the picture, since the foot of a phone has the button. */
-  .toasts { --toasts-inset: min(68vw, 56dvh) 1rem auto auto }
+  .toasts { --toasts-inset: var(--stage-height) 1rem auto auto }
 }
 
 @media (max-width: 34rem) {
   .console { display: flex; flex-direction: column-reverse }
+}
+
+/* An upright screen. The picture leaves room for everything down to two lines of advice, even with
+   the browser's bars showing, but is never too low for the welcome. */
+@media (orientation: portrait) and (max-width: 56rem) {
+  main {
+    --console-height: clamp(7rem, 20svh, 9.25rem);
+    --button-row: 0rem;
+    --gaps-and-words: 12.5rem;
+    --stage-room: calc(100svh - var(--console-height) - var(--button-row) - var(--gaps-and-words));
+    --stage-height: min(68vw, 56dvh, max(12rem, var(--stage-room)));
+  }
+}
+
+@media (orientation: portrait) and (max-width: 34rem) {
+  main { --button-row: 6.6rem }
+}
+
+/* On a short phone, the button and the gaps give up some room too. */
+@media (orientation: portrait) and (max-width: 34rem) and (max-height: 46rem) {
+  main {
+    --button-row: 4.4rem;
+    --gaps-and-words: 9.4rem;
+    gap: 0.4rem;
+  }
+
+  .console { gap: 0.4rem }
 }
 
 /* A phone on its side. The first three rows fill the screen, and the records lie below it. */

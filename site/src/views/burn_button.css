@@ -28,3 +28,9 @@ small { color: inherit; font-size: 0.8rem }
 }
 
 .burn[aria-disabled="true"] { background: var(--panel); box-shadow: none; color: var(--dim); opacity: 1 }
+
+/* On a short upright phone the flame stands beside the words, and stays put as they change. */
+@media (orientation: portrait) and (max-width: 34rem) and (max-height: 46rem) {
+  .burn { grid-template-columns: auto 11rem; gap: 0 0.4rem; height: 3.6rem; min-height: 0; padding-block: 0; line-height: 1.2 }
+  .burn :global(svg) { grid-row: span 2; align-self: center }
+}

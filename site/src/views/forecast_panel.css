@@ -21,6 +21,11 @@ dt::after { content: ""; display: inline-block; width: 1.6rem; margin: 0 0.5rem 
 dt.coast::after { border-top-style: dotted }
 dd { margin: 0 }
 
+@media (orientation: portrait) and (max-width: 34rem) and (max-height: 46rem) {
+  .forecast { padding-top: 0.35rem }
+  #advice { font-size: 1rem }
+}
+
 /* On a phone on its side the words come first, and the chart may have to be scrolled to. */
 @media (min-width: 35rem) and (max-height: 36rem) {
   .forecast { grid-area: forecast; display: grid; align-content: start; padding: 0.5rem 0.7rem; overflow-y: auto; scrollbar-width: thin }
