@@ -36,10 +36,11 @@ LISTEN = """
 }
 """
 
-# Sound was left on at the last visit. The game runs at a twentieth of its speed, so that no spill
-# or harvest plays a tune, and whatever is heard is the engine.
+SOUND_LEFT_ON = "localStorage.setItem('sound', 'true');"
+
+# The game runs at a twentieth of its speed, so that no spill or harvest plays a tune, and whatever
+# is heard is the engine.
 ENGINE_ALONE = """
-localStorage.setItem('sound', 'true');
 {
   const nextFrame = requestAnimationFrame;
   window.requestAnimationFrame = then => nextFrame(time => then(time / 20));
@@ -59,6 +60,13 @@ def expect_silence(tab, when):
     tab.wait_until("loudness() < 0.001", f"The engine still hums {when}.", seconds=10)
 
 
+def expect_no_tune(tab, when):
+    expect_hum(tab, when)
+    time.sleep(0.5)
+    if tab.evaluate("shrillest > -72"):
+        sys.exit(f"A tune was heard {when}, by {shown(tab, '#date')}.")
+
+
 def expect_nothing_heard(tab, weeks, spills):
     tab.evaluate("loudest = 0")
     pass_weeks(tab, weeks)
@@ -70,7 +78,7 @@ def expect_nothing_heard(tab, weeks, spills):
 
 address = serve_site()
 for press in [space, mouse, finger]:
-    with open_page(address, LISTEN + ENGINE_ALONE) as tab:
+    with open_page(address, LISTEN + SOUND_LEFT_ON + ENGINE_ALONE) as tab:
         # A browser allows no sound until the first finger has lifted, so this listens after that.
         press(tab, True)
         tab.wait_until("document.querySelector('#tilt').textContent != '0°'", "It didn't fire.")
@@ -106,3 +114,25 @@ with open_page(address, LISTEN + STEPPED_CLOCK) as tab:
     expect_nothing_heard(tab, weeks=73, spills="9")
     space(tab, False)
     expect_nothing_heard(tab, weeks=40, spills="9")
+
+# A browser allows no sound until the first finger lifts, and the tunes of those weeks are missed.
+with open_page(address + "?village=4021", LISTEN + SOUND_LEFT_ON + STEPPED_CLOCK) as tab:
+    finger(tab, True)
+    pass_weeks(tab, 11)
+    expect(shown(tab, "#spills"), "1", "For the count of spills")
+    finger(tab, False)
+    pass_weeks(tab, 6)
+    finger(tab, True)
+    pass_weeks(tab, 13)
+    expect_no_tune(tab, "after a first touch")
+    pass_weeks(tab, 1)
+    expect(shown(tab, "#spills"), "2", "For the count of spills")
+    tab.wait_until("shrillest > -72", "The second spill plays no tune.", seconds=10)
+
+with open_page(address + "?village=4021", LISTEN + SOUND_LEFT_ON + STEPPED_CLOCK) as tab:
+    finger(tab, True)
+    pass_weeks(tab, 20_000 // 70)
+    finger(tab, False)
+    pass_weeks(tab, 2)
+    expect_no_tune(tab, "after a first touch of 20 seconds")
+    expect(tab.evaluate("loudest <= 0.3"), True, "For whether a long first touch ends quietly")
