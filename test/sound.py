@@ -1,6 +1,6 @@
 #!/usr/bin/env python3
 """Listens to the engine and the tunes in a real browser, since a page test can't hear anything."""
-import sys, time
+import random, sys, time
 
 sys.dont_write_bytecode = True
 from support.chromium import open_page, serve_site
@@ -136,3 +136,44 @@ with open_page(address + "?village=4021", LISTEN + SOUND_LEFT_ON + STEPPED_CLOCK
     pass_weeks(tab, 2)
     expect_no_tune(tab, "after a first touch of 20 seconds")
     expect(tab.evaluate("loudest <= 0.3"), True, "For whether a long first touch ends quietly")
+
+# The browser takes sound away, as for a phone call, and nothing brings it back until the call ends.
+PHONE_CALLS = """
+{
+  let context, isInCall = false;
+  window.AudioContext = class extends AudioContext {
+    constructor() { context = super(); }
+    resume() { return isInCall ? new Promise(() => {}) : super.resume(); }
+  };
+
+  window.setInCall = it => (isInCall = it) ? context.suspend() : context.resume();
+}
+"""
+
+
+def set_silenced(tab, reason, is_silenced):
+    if reason == "a call":
+        tab.call("Runtime.evaluate", expression=f"setInCall({int(is_silenced)})", awaitPromise=True)
+    elif reason == "the sound being off":
+        click(tab, "Sound")
+    elif not is_silenced:
+        finger(tab, False)
+        click(tab, "Pause")
+        space(tab, True)
+
+
+# Whatever kept some weeks silent, their tunes never come, though later ones do. An unbroken
+# burn upsets a kitchen every 40 weeks.
+with open_page(address + "?village=4021", LISTEN + SOUND_LEFT_ON + PHONE_CALLS + STEPPED_CLOCK) as tab:
+    rng, reasons = random.Random(1), 2 * ["a call", "the sound being off"]
+    rng.shuffle(reasons)
+    finger(tab, True)
+    for reason in ["a first touch"] + reasons:
+        set_silenced(tab, reason, True)
+        pass_weeks(tab, rng.randint(40, 60))
+        tab.evaluate("shrillest = -Infinity")
+        set_silenced(tab, reason, False)
+        expect_no_tune(tab, f"after {reason}")
+        pass_weeks(tab, 40)
+        tab.wait_until("shrillest > -72", f"No tune comes after {reason}.", seconds=10)
+        time.sleep(1)
