@@ -46,6 +46,8 @@ fn start_band() {
 }
 
 fn play_tune(context: AudioContext, notes: [F64]) {
+  // A band that's asleep has a stopped clock, and would save the notes up for when it wakes.
+  if context.state != :running { return }
   for index, frequency in notes {
     start = context.current_time + 0.07 * F64(index)
     tone = OscillatorNode(context, frequency: frequency, type: :triangle)
