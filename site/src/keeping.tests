@@ -1,6 +1,8 @@
 import random
 import test_tabs { BrowserTab, css, open_blank_tab, open_tab, wait }
-import ./playing { expect_paused_at, fuel, gauges, open_with, shown, start_burning, wait_weeks }
+import ./playing {
+  clear_storage, expect_paused_at, fuel, gauges, open_with, shown, start_burning, wait_weeks,
+}
 import ./rules/chronicle { lines_of }
 import ./rules/flight { old_text }
 import ./rules/voyage { Voyage, flown_steadily, played }
@@ -257,5 +259,72 @@ test "when storage is cleared, no open tab loses a voyage that's under way" {
     expect_paused_at(second, 6, 32_978)
   } else {
     expect_paused_at(second, 17, 32_873)
+  }
+}
+
+// What can be done in another tab while one sleeps. That tab stays open through `clear`.
+type Doing = clear | clear_and_open | fly | start_over
+
+fn copy_storage_unheard(from: BrowserTab, to: BrowserTab) {
+  for key in from.stored_keys(:local) + to.stored_keys(:local) {
+    to.store(:local, key, from.stored(:local, key), is_heard: false)
+  }
+}
+
+// Each sleeper is in a browser of its own, so that it hears nothing until it wakes.
+test "a sleeping tab gives its voyage up just when it was abandoned, whatever else was done" {
+  set_time_limit(10m)
+  other = open_with(played(4021, 6, _ => true))
+  first = each(Doing.all)
+  var rng = random.new(Int(first))
+  for round, second in Doing.all {
+    other.reload()
+    start_burning(other, 3)
+    other.press("p")
+    other.key_up("space")
+    sleeper = open_blank_tab(browser: "asleep {round}")
+    copy_storage_unheard(other, sleeper)
+    sleeper.visit("/")
+    own = gauges(sleeper)
+    sleeper.hide()
+
+    // The voyage is accounted for while the browser holds it, or whatever followed a yes.
+    var is_in_other_tab = true, is_accounted_for = true
+    later = List.filled_by(rng.below(3), _ => Doing.all[rng.below(Doing.all.size)])
+    for doing in [first, second] + later {
+      match doing {
+        :clear => {
+          clear_storage(other)
+          is_accounted_for = false
+        }
+        :clear_and_open => {
+          clear_storage(other)
+          other.reload()
+          (is_in_other_tab, is_accounted_for) = (false, false)
+        }
+        :fly => {
+          start_burning(other, 1)
+          other.press("p")
+          other.key_up("space")
+          is_accounted_for = is_accounted_for or is_in_other_tab
+        }
+        :start_over => {
+          if other.is_visible(css(".welcome")) {
+            other.visit("/?village=7")
+          } else {
+            other.click("Start over")
+            other.click("Abandon it")
+          }
+
+          is_in_other_tab = false
+        }
+      }
+    }
+
+    copy_storage_unheard(other, sleeper)
+    sleeper.show()
+    expect gauges(sleeper) == if is_accounted_for { gauges(other) } else { own }
+    expect sleeper.is_visible(unkept) != is_accounted_for
+    sleeper.close()
   }
 }

@@ -4,7 +4,7 @@ import random
 import test_tabs { BrowserTab, css, open_blank_tab, open_tab, wait }
 import ./keeping
 import ./logbook { arrived, listed }
-import ./playing { expect_paused_at, gauges, open_with, shown, start_burning, wait_weeks }
+import ./playing { clear_storage, expect_paused_at, gauges, open_with, shown, start_burning, wait_weeks }
 import ./rules/flight { Flight, old_json }
 import ./rules/sealed { sealed }
 import ./rules/voyage { Voyage, flown_steadily, is_held_steadily, is_held_with_taps, played }
@@ -213,7 +213,7 @@ test "an old voyage doesn't come back once it's abandoned, or damaged, or can't 
 
 test "after storage is cleared, an old tab neither replaces the voyage nor stops it being kept" {
   tab = open_with(played(4021, 6, _ => true))
-  for key in tab.stored_keys(:local) { tab.store(:local, key, none) }
+  clear_storage(tab)
   meddle(tab, each(Meddling.all), 6)
   expect_paused_at(tab, 12, 32_948)
   start_burning(tab, 5)

@@ -42,3 +42,7 @@ pub fn open_with(voyage: Voyage) -> BrowserTab {
   tab.visit("/")
   tab
 }
+
+pub fn clear_storage(tab: BrowserTab) {
+  for key in tab.stored_keys(:local) { tab.store(:local, key, none) }
+}
