@@ -1,10 +1,12 @@
 // Keeps the voyage in the browser, where all its tabs share it.
+import page
 import ./current
 import ./old_tabs
 import ./rules/flight { Flight }
 
 // It's no longer than the old tabs' key, so that even a full browser can move a voyage here.
 pub const storage_key = "flight"
+const stamp_key = "stamp"
 
 pub type Finding = nothing_new | taken_up | damaged
 
@@ -16,6 +18,11 @@ var standing = Standing.kept
 
 // What the browser held when this tab last read or wrote it.
 var last_seen: Text? = none
+
+// A frozen tab doesn't see storage being emptied, and would take whatever was kept next for a
+// voyage that followed its own. So a voyage that follows no kept one gets a new stamp, which its
+// successors leave alone. A stamp begins with that first voyage's id.
+var last_stamp: Text? = none
 
 pub live is_kept = @standing == :kept
 
@@ -35,8 +42,11 @@ fn kept_text() -> Text? {
 // Takes up the voyage that's kept, if that has changed.
 pub fn look() -> Finding {
   text = kept_text()
+  stamp = Storage.get(:local, stamp_key)
+  was_kept = @standing == :kept and (stamp == @last_stamp or stamp?.starts_with(current.id) == true)
+  @last_stamp = stamp
   if text == @last_seen { return :nothing_new }
-  is_only_copy = @standing != :kept and current.voyage.ship.is_in_mid_flight()
+  is_only_copy = not was_kept and current.voyage.ship.is_in_mid_flight()
   @last_seen = text
   @standing = :unkept
   flight = Flight.read(text else return :nothing_new) else return :damaged
@@ -51,7 +61,13 @@ pub fn look() -> Finding {
 
   // An old tab could still spoil its own key. Without room for a copy, the voyage just stays there.
   if Storage.get(:local, storage_key) != text { _ = Storage.set(:local, storage_key, text) }
+  if stamp is none { stamp_anew() }
   :taken_up
+}
+
+fn stamp_anew() {
+  stamp = "{current.id} {page.uuid()}"
+  if Storage.set(:local, stamp_key, stamp) { @last_stamp = stamp }
 }
 
 pub fn keep() {
@@ -62,6 +78,7 @@ pub fn keep() {
   // This comes second, so that other tabs never find nothing kept. It may make the room.
   _ = Storage.set(:local, old_tabs.voyage_key, none)
   if had_room or Storage.set(:local, storage_key, text) {
+    if @standing != :kept or @last_seen is none { stamp_anew() }
     @standing = :kept
     @last_seen = text
   } else {

@@ -4,7 +4,9 @@ import random
 import test_tabs { BrowserTab, css, open_blank_tab, open_tab, wait }
 import ./keeping
 import ./logbook { arrived, listed }
-import ./playing { clear_storage, expect_paused_at, gauges, open_with, shown, start_burning, wait_weeks }
+import ./playing {
+  clear_storage, expect_paused_at, gauges, open_with, shown, start_burning, wait_weeks,
+}
 import ./rules/flight { Flight, old_json }
 import ./rules/sealed { sealed }
 import ./rules/voyage { Voyage, flown_steadily, is_held_steadily, is_held_with_taps, played }
