@@ -4,10 +4,9 @@ import sys
 
 sys.dont_write_bytecode = True
 from support.chromium import open_page, serve_site
-from support.pilot import PILOT, all_shown, fly
+from support.pilot import PILOT, STEADY_YEAR, all_shown, fly
 from support.playing import expect
 
-STEADY_YEAR = [23, 16, 8, 5]
 FIGURES = "#date, #tilt, #fuel, #spills, .paused h2"
 
 address = serve_site()

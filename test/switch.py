@@ -7,6 +7,8 @@ from support.chromium import open_page, serve_site
 from support.playing import STEPPED_CLOCK, expect, finger, mouse, pass_weeks, shown, space
 from support.switch import open_with_switch
 
+CLICKED_ON, HELD, FREE = "Click again to level out", "Let go to level out", "or hold Space"
+
 
 def engine(tab):
     return shown(tab, "#tilt"), shown(tab, "#fuel"), shown(tab, "#burn small")
@@ -15,14 +17,14 @@ def engine(tab):
 def expect_level_after_six_weeks_burn(tab, when):
     for weeks in [4, 10]:
         pass_weeks(tab, weeks)
-        expect(engine(tab), ("0°", "32,930", "or hold Space"), when)
+        expect(engine(tab), ("0°", "32,930", FREE), when)
 
 
 address = serve_site() + "?village=4021"
 with open_with_switch(address, STEPPED_CLOCK) as (tab, press_switch):
     press_switch()
     pass_weeks(tab, 6)
-    expect(engine(tab), ("12°", "32,948", "Click again to level out"), "After one press of the switch")
+    expect(engine(tab), ("12°", "32,948", CLICKED_ON), "After one press of the switch")
     press_switch()
     expect_level_after_six_weeks_burn(tab, "After two presses of the switch")
 
@@ -32,7 +34,7 @@ for work in [space, mouse, finger]:
         pass_weeks(tab, 3)
         press_switch()
         pass_weeks(tab, 3)
-        expect(engine(tab), ("12°", "32,948", "Let go to level out"), f"With the {work.__name__} held")
+        expect(engine(tab), ("12°", "32,948", HELD), f"With the {work.__name__} held")
         work(tab, False)
         expect_level_after_six_weeks_burn(tab, f"After the {work.__name__} was let go")
 
@@ -43,7 +45,7 @@ for work, first_script in [(finger, ""), (mouse, ""), (mouse, NO_DEVICES)]:
         work(tab, True)
         work(tab, False)
         pass_weeks(tab, 10)
-        expect(engine(tab), ("0°", "32,988", "or hold Space"), f"After a tap of the {work.__name__}")
+        expect(engine(tab), ("0°", "32,988", FREE), f"After a tap of the {work.__name__}")
         work(tab, True)
         pass_weeks(tab, 6)
         expect(shown(tab, "#tilt"), "12°", f"With the {work.__name__} held")
@@ -58,7 +60,8 @@ def mix_moves(tab, click):
     rng, moves, seen = random.Random(1), [], []
     down, holding, is_clicked_on = [], [], False
     for _ in range(150):
-        move = rng.choice(3 * ["click", "week"] + 2 * ["tap"] + ["press", "blur"] + len(down) * ["lift", "lift"])
+        usual = 3 * ["click", "week"] + 2 * ["tap"] + ["press", "blur"]
+        move = rng.choice(usual + 2 * len(down) * ["lift"])
         moves.append(move)
         free = [work for work in [space, mouse, finger] if work not in down]
         if move == "click":
@@ -80,7 +83,7 @@ def mix_moves(tab, click):
                 down, holding = down + [work], holding + [work]
 
         pass_weeks(tab, int(move == "week"))
-        words = "Click again to level out" if is_clicked_on else "Let go to level out" if holding else "or hold Space"
+        words = CLICKED_ON if is_clicked_on else HELD if holding else FREE
         expect(shown(tab, "#burn small"), words, f"After {moves[-12:]}")
         seen.append(engine(tab))
 

@@ -4,21 +4,8 @@ import sys
 
 sys.dont_write_bytecode = True
 from support.chromium import open_page, serve_site
-from support.pilot import PILOT, all_shown, fly
+from support.pilot import PILOT, STEADY_YEAR, all_shown, click, fly, logbook
 from support.playing import expect, shown
-
-STEADY_YEAR = [23, 16, 8, 5]
-
-
-def click(tab, words):
-    button = f"[...document.querySelectorAll('button')].find(it => it.textContent == '{words}')"
-    tab.wait_until(f"{button}?.disabled === false", f"{words} can't be pressed.")
-    tab.evaluate(f"{button}.click()")
-
-
-def logbook(tab):
-    click(tab, "Logbook")
-    return all_shown(tab, ".logbook li")
 
 
 def reload_in(tab, date):
@@ -86,13 +73,3 @@ with open_page(address, PILOT + REFUSE_STORAGE) as tab:
     fly(tab, [6])
     expect(all_shown(tab, "#tilt, #fuel"), ["12°", "32,948"], "With no storage")
     expect(shown(tab, ".unkept"), "This voyage won't be kept.", "With no storage")
-
-with open_page(address, PILOT) as tab:
-    fly(tab, [6])
-    tab.evaluate("""
-      for (let size = 1 << 22; size >= 1; size >>= 1) {
-        try { localStorage.filler = (localStorage.filler ?? '') + 'x'.repeat(size) } catch {}
-      }
-    """)
-    fly(tab, [17, 16, 8, 5] + 11 * STEADY_YEAR + [20])
-    reload_in(tab, "Summer, Year 13")

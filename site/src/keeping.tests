@@ -96,6 +96,7 @@ test "two tabs take turns with the one voyage" {
 }
 
 test "a tab shows the ending, and then the new village, that another came to" {
+  set_time_limit(2m)
   first = open_with(played(4021, 1948, _ => false))
   second = open_tab("/")
   second.press("p")

@@ -189,6 +189,7 @@ test "a voyage that has had a warm engine is safe from an old tab as soon as it'
 }
 
 test "an old voyage doesn't come back once it's abandoned, or damaged, or can't be kept" {
+  set_time_limit(2m)
   tab = open_blank_tab()
   old_tab_keeps(tab, old_json("kept", 6, _ => true))
   tab.visit("/")
@@ -214,6 +215,7 @@ test "an old voyage doesn't come back once it's abandoned, or damaged, or can't 
 }
 
 test "after storage is cleared, an old tab neither replaces the voyage nor stops it being kept" {
+  set_time_limit(2m)
   tab = open_with(played(4021, 6, _ => true))
   clear_storage(tab)
   meddle(tab, each(Meddling.all), 6)

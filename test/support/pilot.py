@@ -1,5 +1,7 @@
 """Works the button to the week, much faster than a voyage really runs."""
 
+STEADY_YEAR = [23, 16, 8, 5]
+
 # Frames come only when `fly` asks for them, and nothing is painted.
 PILOT = """
 {
@@ -39,3 +41,14 @@ def fly(tab, plan, year=0):
 
 def all_shown(tab, selector):
     return tab.evaluate(f"[...document.querySelectorAll('{selector}')].map(it => it.textContent)")
+
+
+def click(tab, words):
+    button = f"[...document.querySelectorAll('button')].find(it => it.textContent == '{words}')"
+    tab.wait_until(f"{button}?.disabled === false", f"{words} can't be pressed.")
+    tab.evaluate(f"{button}.click()")
+
+
+def logbook(tab):
+    click(tab, "Logbook")
+    return all_shown(tab, ".logbook li")
