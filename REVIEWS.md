@@ -1,5 +1,7 @@
 # Reviews
 
+The four bugs below have since been mended. So have two of the gaps: the upright phone, and the tab with the old page.
+
 ## 2027-01-09, at f090b6e
 
 A second review, of what the one below left out. Two bugs: the engine can't be held through Chromium's own accessibility click, and a first touch saves up its tunes and plays them all at once. No new way to lose a voyage was found. The code hasn't changed since that review, so its two bugs are still open.
