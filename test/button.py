@@ -4,14 +4,11 @@ import random, sys
 
 sys.dont_write_bytecode = True
 from support.chromium import open_page, serve_site
-from support.playing import STEPPED_CLOCK, Mouse, expect, pass_weeks, shown
+from support.clocks import STEPPED_CLOCK, pass_weeks
+from support.controls import Mouse, bare_click, leave_window
+from support.reading import CLICKED_ON, FREE, HELD, button_words, expect, shown
 
-WORDS = {None: "or hold Space", "left": "Let go to level out", "click": "Click again to level out"}
-
-
-def bare_click(tab, count=0):
-    click = f"new MouseEvent('click', {{bubbles: true, detail: {count}}})"
-    tab.evaluate(f"document.querySelector('#burn').dispatchEvent({click})")
+WORDS = {None: FREE, "left": HELD, "click": CLICKED_ON}
 
 
 def tilt_and_fuel(tab):
@@ -60,7 +57,7 @@ with open_page(address, STEPPED_CLOCK) as tab:
             bare_click(tab)
             held_by = {None: "click", "click": None, "left": "left"}[held_by]
         elif move == "blur":
-            tab.evaluate("dispatchEvent(new Event('blur'))")
+            leave_window(tab)
             held_by = None
         elif move not in Mouse.BITS:
             place = move
@@ -75,7 +72,7 @@ with open_page(address, STEPPED_CLOCK) as tab:
                 held_by = "left"
 
         pass_weeks(tab, 0)
-        expect(shown(tab, "#burn small"), WORDS[held_by], f"After {moves[-12:]}")
+        expect(button_words(tab), WORDS[held_by], f"After {moves[-12:]}")
 
 # A page test can't give a bare click a count, either.
 with open_page(address, STEPPED_CLOCK) as tab:
@@ -85,4 +82,4 @@ with open_page(address, STEPPED_CLOCK) as tab:
     for held_by in ["click", None]:
         bare_click(tab, count=1)
         pass_weeks(tab, 0)
-        expect(shown(tab, "#burn small"), WORDS[held_by], "After a bare click with a count")
+        expect(button_words(tab), WORDS[held_by], "After a bare click with a count")

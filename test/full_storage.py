@@ -4,14 +4,9 @@ import sys
 
 sys.dont_write_bytecode = True
 from support.chromium import open_page, serve_site
-from support.pilot import PILOT, STEADY_YEAR, all_shown, click, fly, logbook
-from support.playing import expect
-
-
-def reload_in(tab, date):
-    tab.visit(address)
-    expect(all_shown(tab, ".paused h2, #date"), [date, "Paused"], "After a reload")
-
+from support.clocks import AUTOPILOT, STEADY_YEAR, fly
+from support.controls import click
+from support.reading import expect, logbook, reload_in
 
 address = serve_site()
 FILL_STORAGE = """
@@ -20,7 +15,7 @@ for (let size = 1 << 22; size >= 1; size >>= 1) {
 }
 """
 
-with open_page(address, PILOT) as tab:
+with open_page(address, AUTOPILOT) as tab:
     fly(tab, [6])
     tab.evaluate(FILL_STORAGE)
     fly(tab, [17, 16, 8, 5] + 11 * STEADY_YEAR + [20])
@@ -35,7 +30,7 @@ for (const [key, text] of Object.entries(localStorage)) {
 }
 """
 
-with open_page(address + "?village=4021", PILOT) as tab:
+with open_page(address + "?village=4021", AUTOPILOT) as tab:
     fly(tab, [1, 5200])
     click(tab, "Fly this village again")
     fly(tab, [6])

@@ -4,14 +4,16 @@ import random, sys, time
 
 sys.dont_write_bytecode = True
 from support.chromium import open_page, serve_site
-from support.listening import LISTEN, SOUND_LEFT_ON, click, expect_hum
-from support.playing import STEPPED_CLOCK, expect, finger, pass_weeks, shown, space
+from support.clocks import STEPPED_CLOCK, pass_weeks
+from support.controls import Finger, Space, click
+from support.listening import HAS_HEARD_TUNE, LISTEN, SOUND_LEFT_ON, expect_hum, expect_tune
+from support.reading import expect, shown
 
 
 def expect_no_tune(tab, when):
     expect_hum(tab, when)
     time.sleep(0.5)
-    if tab.evaluate("shrillest > -72"):
+    if tab.evaluate(HAS_HEARD_TUNE):
         sys.exit(f"A tune was heard {when}, by {shown(tab, '#date')}.")
 
 
@@ -19,22 +21,22 @@ address = serve_site() + "?village=4021"
 
 # A browser allows no sound until the first finger lifts, and the tunes of those weeks are missed.
 with open_page(address, LISTEN + SOUND_LEFT_ON + STEPPED_CLOCK) as tab:
-    finger(tab, True)
+    Finger(tab).press()
     pass_weeks(tab, 11)
     expect(shown(tab, "#spills"), "1", "For the count of spills")
-    finger(tab, False)
+    Finger(tab).release()
     pass_weeks(tab, 6)
-    finger(tab, True)
+    Finger(tab).press()
     pass_weeks(tab, 13)
     expect_no_tune(tab, "after a first touch")
     pass_weeks(tab, 1)
     expect(shown(tab, "#spills"), "2", "For the count of spills")
-    tab.wait_until("shrillest > -72", "The second spill plays no tune.", seconds=10)
+    expect_tune(tab, "for the second spill")
 
 with open_page(address, LISTEN + SOUND_LEFT_ON + STEPPED_CLOCK) as tab:
-    finger(tab, True)
+    Finger(tab).press()
     pass_weeks(tab, 20_000 // 70)
-    finger(tab, False)
+    Finger(tab).release()
     pass_weeks(tab, 2)
     expect_no_tune(tab, "after a first touch of 20 seconds")
     expect(tab.evaluate("loudest <= 0.3"), True, "For whether a long first touch ends quietly")
@@ -55,13 +57,13 @@ PHONE_CALLS = """
 
 def set_silenced(tab, reason, is_silenced):
     if reason == "a call":
-        tab.call("Runtime.evaluate", expression=f"setInCall({int(is_silenced)})", awaitPromise=True)
+        tab.finish(f"setInCall({int(is_silenced)})")
     elif reason == "the sound being off":
         click(tab, "Sound")
     elif not is_silenced:
-        finger(tab, False)
+        Finger(tab).release()
         click(tab, "Pause")
-        space(tab, True)
+        Space(tab).press()
 
 
 # Whatever kept some weeks silent, their tunes never come, though later ones do. An unbroken
@@ -69,7 +71,7 @@ def set_silenced(tab, reason, is_silenced):
 with open_page(address, LISTEN + SOUND_LEFT_ON + PHONE_CALLS + STEPPED_CLOCK) as tab:
     rng, reasons = random.Random(1), 2 * ["a call", "the sound being off"]
     rng.shuffle(reasons)
-    finger(tab, True)
+    Finger(tab).press()
     for reason in ["a first touch"] + reasons:
         set_silenced(tab, reason, True)
         pass_weeks(tab, rng.randint(40, 60))
@@ -77,5 +79,5 @@ with open_page(address, LISTEN + SOUND_LEFT_ON + PHONE_CALLS + STEPPED_CLOCK) as
         set_silenced(tab, reason, False)
         expect_no_tune(tab, f"after {reason}")
         pass_weeks(tab, 40)
-        tab.wait_until("shrillest > -72", f"No tune comes after {reason}.", seconds=10)
+        expect_tune(tab, f"after {reason}")
         time.sleep(1)

@@ -4,18 +4,19 @@ import sys
 
 sys.dont_write_bytecode = True
 from support.chromium import open_page, serve_site
-from support.pilot import PILOT, STEADY_YEAR, all_shown, fly
-from support.playing import expect
+from support.clocks import AUTOPILOT, STEADY_YEAR, fly
+from support.controls import leave_window
+from support.reading import all_shown, expect
 
 FIGURES = "#date, #tilt, #fuel, #spills, .paused h2"
 
 address = serve_site()
-with open_page(address + "?village=4021", PILOT) as tab:
+with open_page(address + "?village=4021", AUTOPILOT) as tab:
     fly(tab, 20 * STEADY_YEAR)
-    tab.evaluate("dispatchEvent(new Event('blur'))")
+    leave_window(tab)
     tab.call("Page.setWebLifecycleState", state="frozen")
     tab.call("Storage.clearDataForOrigin", origin=address.rstrip("/"), storageTypes="all")
-    second = tab.browser.open_tab(address, PILOT)
+    second = tab.browser.open_tab(address, AUTOPILOT)
     second.wait_until("!!document.querySelector('.welcome')", "The data wasn't cleared.")
 
     tab.call("Page.setWebLifecycleState", state="active")
@@ -23,5 +24,5 @@ with open_page(address + "?village=4021", PILOT) as tab:
     tab.wait_until("!!document.querySelector('.unkept, .welcome')", "The tab didn't wake.")
     expect(all_shown(tab, FIGURES), ["Winter, Year 20", "0°", "20,390", "50", "Paused"], "On waking")
     fly(tab, [1])
-    tab.visit(address)
+    tab.reload()
     expect(all_shown(tab, FIGURES), ["Spring, Year 21", "2°", "20,388", "50", "Paused"], "Reloaded")

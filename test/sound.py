@@ -4,8 +4,10 @@ import sys, time
 
 sys.dont_write_bytecode = True
 from support.chromium import open_page, serve_site
-from support.listening import LISTEN, SOUND_LEFT_ON, click, expect_hum
-from support.playing import STEPPED_CLOCK, expect, finger, mouse, pass_weeks, shown, space
+from support.clocks import STEPPED_CLOCK, pass_weeks
+from support.controls import Finger, Mouse, Space, click
+from support.listening import HAS_HEARD_TUNE, LISTEN, SOUND_LEFT_ON, expect_hum, expect_tune
+from support.reading import expect, shown
 
 # The game runs at a twentieth of its speed, so that no spill or harvest plays a tune, and whatever
 # is heard is the engine.
@@ -31,14 +33,16 @@ def expect_nothing_heard(tab, weeks, spills):
 
 
 address = serve_site()
-for press in [space, mouse, finger]:
+for kind in [Space, Mouse, Finger]:
     with open_page(address, LISTEN + SOUND_LEFT_ON + ENGINE_ALONE) as tab:
+        control = kind(tab)
+
         # A browser allows no sound until the first finger has lifted, so this listens after that.
-        press(tab, True)
+        control.press()
         tab.wait_until("document.querySelector('#tilt').textContent != '0°'", "It didn't fire.")
-        press(tab, False)
-        press(tab, True)
-        expect_hum(tab, f"under {press.__name__}")
+        control.release()
+        control.press()
+        expect_hum(tab, f"under the {control}")
 
         click(tab, "Sound")
         expect_silence(tab, "with the sound off")
@@ -49,15 +53,15 @@ for press in [space, mouse, finger]:
 
 with open_page(address, LISTEN + STEPPED_CLOCK) as tab:
     click(tab, "Sound")
-    space(tab, True)
+    Space(tab).press()
     pass_weeks(tab, 10)
     expect_hum(tab, "before the first spill")
-    if tab.evaluate("shrillest > -72"):
+    if tab.evaluate(HAS_HEARD_TUNE):
         sys.exit("The engine alone sounds like a tune.")
 
     pass_weeks(tab, 1)
     expect(shown(tab, "#spills"), "1", "For the count of spills")
-    tab.wait_until("shrillest > -72", "The first spill plays no tune.", seconds=10)
+    expect_tune(tab, "for the first spill")
 
     # The pond and the apples spill next.
     click(tab, "Sound")
@@ -66,5 +70,5 @@ with open_page(address, LISTEN + STEPPED_CLOCK) as tab:
 
     # A second year of burning topples a cake and builds a house, and a third of rest saves a harvest.
     expect_nothing_heard(tab, weeks=73, spills="9")
-    space(tab, False)
+    Space(tab).release()
     expect_nothing_heard(tab, weeks=40, spills="9")

@@ -4,17 +4,12 @@ import sys
 
 sys.dont_write_bytecode = True
 from support.chromium import open_page, serve_site
-from support.pilot import PILOT, STEADY_YEAR, all_shown, click, fly, logbook
-from support.playing import expect, shown
-
-
-def reload_in(tab, date):
-    tab.visit(address)
-    expect(all_shown(tab, ".paused h2, #date"), [date, "Paused"], "After a reload")
-
+from support.clocks import AUTOPILOT, STEADY_YEAR, fly
+from support.controls import click
+from support.reading import all_shown, expect, logbook, reload_in, shown
 
 address = serve_site()
-with open_page(address + "?village=4021", PILOT) as tab:
+with open_page(address + "?village=4021", AUTOPILOT) as tab:
     fly(tab, 100 * STEADY_YEAR)
     unbroken = all_shown(tab, ".chronicle li, .arrival h2, .gauges dd")
 
@@ -38,7 +33,7 @@ with open_page(address + "?village=4021", PILOT) as tab:
 
 ARRIVED = "Village 4021, 120 spills BestHome at last, in Year 78"
 
-with open_page(address + "?village=4021", PILOT) as tab:
+with open_page(address + "?village=4021", AUTOPILOT) as tab:
     fly(tab, 100 * STEADY_YEAR)
     click(tab, "Fly this village again")
     fly(tab, [5200])
@@ -46,7 +41,7 @@ with open_page(address + "?village=4021", PILOT) as tab:
     expect(weddings[-1].startswith("Milo, ") and "married Suki" in weddings[-1], True, "For Milo")
     expect(logbook(tab), ["Village 4021, 119 spills The lamp went out in Year 100", ARRIVED], "Listed")
 
-with open_page(address + "?village=4021", PILOT + "localStorage['fewest-spills'] ??= '30'") as tab:
+with open_page(address + "?village=4021", AUTOPILOT + "localStorage['fewest-spills'] ??= '30'") as tab:
     fly(tab, 100 * STEADY_YEAR)
     tab.visit(address + "?village=7")
     fly(tab, 100 * STEADY_YEAR)
@@ -55,7 +50,7 @@ with open_page(address + "?village=4021", PILOT + "localStorage['fewest-spills']
         tab.visit(f"{address}?village={village % 2}")
         fly(tab, [1, 5200])
 
-    tab.visit(address)
+    tab.reload()
     flybys = [f"Village {village}, 0 spills We flew past in Year 38, at 40.0 km/s" for village in 10 * [1, 0]]
     expect(logbook(tab), flybys + [ARRIVED], "After 22 voyages")
     expect(shown(tab, "#best"), "Best arrival: 30 spills", "After 22 voyages")
@@ -69,7 +64,7 @@ for (const name of ['localStorage', 'sessionStorage', 'indexedDB']) {
 }
 """
 
-with open_page(address, PILOT + REFUSE_STORAGE) as tab:
+with open_page(address, AUTOPILOT + REFUSE_STORAGE) as tab:
     fly(tab, [6])
     expect(all_shown(tab, "#tilt, #fuel"), ["12°", "32,948"], "With no storage")
     expect(shown(tab, ".unkept"), "This voyage won't be kept.", "With no storage")

@@ -53,6 +53,10 @@ class Tab:
         reply = self.call("Runtime.evaluate", expression=script, returnByValue=True)
         return reply["result"].get("value")
 
+    def finish(self, script):
+        """Runs a script that gives a promise, and waits for that."""
+        self.call("Runtime.evaluate", expression=script, awaitPromise=True)
+
     def wait_until(self, script, complaint, seconds=60):
         deadline = time.monotonic() + seconds
         while not self.evaluate(script):
@@ -64,6 +68,9 @@ class Tab:
         self.evaluate("window.isLeft = true")
         self.call("Page.navigate", url=address)
         self.wait_until("!window.isLeft && !!document.querySelector('main')", "The page didn't load.")
+
+    def reload(self):
+        self.visit(self.evaluate("location.href"))
 
 
 @contextlib.contextmanager

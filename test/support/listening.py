@@ -1,4 +1,4 @@
-"""Steps that the scripts which listen share."""
+"""What the page sounds like, and checks of it. Begin the first script with LISTEN."""
 
 # `loudest` and `shrillest` are the most that's been heard, in all and above the engine's hum.
 LISTEN = """
@@ -32,10 +32,13 @@ LISTEN = """
 
 SOUND_LEFT_ON = "localStorage.setItem('sound', 'true');"
 
-
-def click(tab, name):
-    tab.evaluate(f"document.querySelector('[aria-label={name}]').click()")
+# The hum is muffled, so above 1,400 Hz only a tune is louder than this many decibels.
+HAS_HEARD_TUNE = "shrillest > -72"
 
 
 def expect_hum(tab, when):
     tab.wait_until("loudness() > 0.01", f"The engine is silent {when}.", seconds=10)
+
+
+def expect_tune(tab, when):
+    tab.wait_until(HAS_HEARD_TUNE, f"No tune is played {when}.", seconds=10)
