@@ -1,17 +1,19 @@
 import random
 import test_tabs { BoundingBox, BrowserTab, css, open_blank_tab, open_tab, role, wait }
-import ./logbook { listed, open_with_two_entries }
-import ./playing { expect_paused_at, fuel, is_burning, open_with, shown, start_burning, wait_weeks }
 import ./rules/chronicle { lines_of }
-import ./rules/voyage { Voyage, flown_steadily, played }
-import ./views/almanac { expect_labels_cover_nothing }
+import ./rules/pilots { flown_steadily, played }
+import ./rules/voyage { Voyage }
+import ./testing/boxes { expect_labels_cover_nothing, is_inside }
+import ./testing/playing { burn_and_pause, start_burning, wait_weeks }
+import ./testing/reading { expect_paused_at, fuel, gauges, is_burning, listed, shown }
+import ./testing/saves { open_with, open_with_two_entries }
 
 with test_tabs
 
 test "nothing happens until the first press" {
   tab = open_tab("/")
   wait(2s)
-  expect tab.texts(css(".gauges dd")) == ["Spring, Year 1", "0°", "40.0 km/s", "33,000", "0"]
+  expect gauges(tab) == ["Spring, Year 1", "0°", "40.0 km/s", "33,000", "0"]
 }
 
 test "the gauges follow a burn, and its dying away" {
@@ -19,12 +21,12 @@ test "the gauges follow a burn, and its dying away" {
 
   // 2 + 4 + … + 12, and then 13 + 14 + … + 20, is 174 units, and lighting takes 10 more.
   start_burning(tab, 14)
-  expect tab.texts(css(".gauges dd")) == ["Summer, Year 1", "20°", "39.9 km/s", "32,816", "1"]
+  expect gauges(tab) == ["Summer, Year 1", "20°", "39.9 km/s", "32,816", "1"]
 
   // 17 + 14 + … + 2 is another 57.
   tab.key_up("space")
   wait_weeks(40)
-  expect tab.texts(css(".gauges dd")) == ["Spring, Year 2", "0°", "39.8 km/s", "32,759", "1"]
+  expect gauges(tab) == ["Spring, Year 2", "0°", "39.8 km/s", "32,759", "1"]
 }
 
 test "the briefest click fires the engine for one week" {
@@ -100,12 +102,6 @@ test "a phone on its side shows the instructions from their first line" {
   tab = open_tab("/")
   tab.resize(844, 390)
   expect tab.bounding_box(css(".welcome h2")).y >= tab.bounding_box(css(".stage")).y
-}
-
-fn is_inside(tab: BrowserTab, inner: Str, outer: Str) -> Bool {
-  (part, whole) = (tab.bounding_box(css(inner)), tab.bounding_box(css(outer)))
-  whole.x <= part.x <= whole.x + whole.width - part.width
-    and whole.y <= part.y <= whole.y + whole.height - part.height
 }
 
 test "no words are cut off, on a screen of any shape" {
@@ -283,18 +279,14 @@ test "no reload, tab, link or entry changes the voyage, in whatever order they c
   set_time_limit(10m)
   var tabs = [open_with_two_entries(), open_tab("/?village=4021")]
   var rng = random.new(1), weeks = 1
-  start_burning(tabs[0], weeks)
-  tabs[0].press("p")
-  tabs[0].key_up("space")
+  burn_and_pause(tabs[0], weeks)
   for _ in 0..40 {
     tab = tabs[0]
     match Errand.all[rng.below(Errand.all.size)] {
       :burn => {
         // A reload leaves no part of a week over, so these are just 12.
         tab.reload()
-        start_burning(tab, 12)
-        tab.press("p")
-        tab.key_up("space")
+        burn_and_pause(tab, 12)
         weeks += 12
       }
       :reload => tab.reload()

@@ -1,12 +1,12 @@
 import random
 import test_tabs { BrowserTab, css, open_blank_tab, open_tab, wait }
-import ./playing {
-  clear_storage, expect_paused_at, fuel, gauges, open_with, shown, start_burning, wait_weeks,
-}
 import ./rules/chronicle { lines_of }
 import ./rules/flight { old_text }
-import ./rules/voyage { Voyage, flown_steadily, played }
-import ./views/picture { color, lamplight }
+import ./rules/pilots { flown_steadily, played }
+import ./testing/pixels { color, lamplight }
+import ./testing/playing { burn_and_pause, start_burning, wait_weeks }
+import ./testing/reading { expect_paused_at, fuel, gauges, shown, unkept }
+import ./testing/saves { clear_storage, open_with, store_voyage }
 
 with test_tabs
 
@@ -49,10 +49,7 @@ test "a reload keeps the welcome's village, and doesn't bring back one that was 
 }
 
 test "a voyage that's taken up is drawn as it stands, with its lamp hanging at the tilt" {
-  tab = open_blank_tab()
-  tab.set_reduced_motion(true)
-  tab.store(:local, storage_key, Flight.of("kept", played(4021, 45, _ => true)).write())
-  tab.visit("/")
+  tab = open_with(played(4021, 45, _ => true), has_reduced_motion: true)
   wait(100ms)
   expect color(tab, 370.0, -333.0) == lamplight
 }
@@ -126,14 +123,9 @@ test "when two tabs fly at once, one gives way, and no fuel comes back" {
   expect least < 32_950
 }
 
-// Has another tab keep a voyage, while this one is frozen and hears nothing.
-fn keep_unheard(tab: BrowserTab, id: Str, voyage: Voyage) {
-  tab.store(:local, storage_key, Flight.of(id, voyage).write(), is_heard: false)
-}
-
 test "a tab that heard nothing catches up when it's returned to, or tries to fly" {
   tab = open_with(played(4021, 6, _ => true))
-  keep_unheard(tab, "kept", played(4021, 11, _ => true))
+  store_voyage(tab, "kept", played(4021, 11, _ => true), is_heard: false)
   if each(true, false) {
     tab.hide()
     tab.show()
@@ -147,14 +139,14 @@ test "a tab that heard nothing catches up when it's returned to, or tries to fly
 test "an earlier week of the voyage is never taken up, nor another way of flying it" {
   tab = open_with(played(4021, 6, _ => true))
   other = if each(true, false) { played(4021, 3, _ => true) } else { played(4021, 9, _ => false) }
-  tab.store(:local, storage_key, Flight.of("kept", other).write())
+  store_voyage(tab, "kept", other)
   expect_paused_at(tab, 12, 32_948)
 }
 
 test "an old ending's buttons don't throw away a voyage that another tab has begun" {
   tab = open_with(played(7, 5200, _ => false))
   wait(1s)
-  keep_unheard(tab, "next", played(4021, 6, _ => true))
+  store_voyage(tab, "next", played(4021, 6, _ => true), is_heard: false)
   tab.click(each("New village", "Fly this village again", "Start over"))
   tab.click("Cancel")
   expect_paused_at(tab, 12, 32_948)
@@ -163,7 +155,7 @@ test "an old ending's buttons don't throw away a voyage that another tab has beg
 test "a yes doesn't throw away a voyage that began after the question" {
   tab = open_with(played(7, 3, _ => true))
   tab.click("Start over")
-  keep_unheard(tab, "next", played(4021, 6, _ => true))
+  store_voyage(tab, "next", played(4021, 6, _ => true), is_heard: false)
   tab.click("Abandon it")
   wait(1s)
   tab.click("Cancel")
@@ -197,7 +189,6 @@ test "a tab follows one that still has the old page, and gives back none of what
   expect_paused_at(tab, 0, 32_880)
 }
 
-const unkept = "This voyage won't be kept."
 const unread = "Your voyage couldn't be read, so this is a new one."
 
 test "a voyage that can't be read gives way to a new one, and the page says so once" {
@@ -280,9 +271,7 @@ test "a sleeping tab gives its voyage up just when it was abandoned, whatever el
   var rng = random.new(Int(first))
   for round, second in Doing.all {
     other.reload()
-    start_burning(other, 3)
-    other.press("p")
-    other.key_up("space")
+    burn_and_pause(other, 3)
     sleeper = open_blank_tab(browser: "asleep {round}")
     copy_storage_unheard(other, sleeper)
     sleeper.visit("/")
@@ -304,9 +293,7 @@ test "a sleeping tab gives its voyage up just when it was abandoned, whatever el
           (is_in_other_tab, is_accounted_for) = (false, false)
         }
         :fly => {
-          start_burning(other, 1)
-          other.press("p")
-          other.key_up("space")
+          burn_and_pause(other, 1)
           is_accounted_for = is_accounted_for or is_in_other_tab
         }
         :start_over => {

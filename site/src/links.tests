@@ -1,6 +1,8 @@
 import test_tabs { css, open_tab, wait }
-import ./playing { expect_paused_at, fuel, open_with, shown, start_burning }
-import ./rules/voyage { played }
+import ./rules/pilots { played }
+import ./testing/playing { start_burning }
+import ./testing/reading { expect_paused_at, fuel, shown }
+import ./testing/saves { open_with }
 
 with test_tabs
 

@@ -1,35 +1,14 @@
-import test_tabs { BrowserTab, css, open_blank_tab, open_tab }
+import test_tabs { css, open_blank_tab, open_tab }
 import ./keeping
-import ./playing { gauges, open_with, shown, wait_weeks }
-import ./rules/flight { Flight, old_json }
-import ./rules/voyage { Voyage, flown_steadily, is_held_steadily, is_held_with_taps, played }
+import ./rules/flight { old_json }
+import ./rules/pilots { flown_steadily, is_held_steadily, is_held_with_taps, played }
+import ./testing/playing { wait_weeks }
+import ./testing/reading { gauges, listed, shown, unkept }
+import ./testing/saves {
+  arrived, finish, open_with, open_with_two_entries, store_voyage, went_dark,
+}
 
 with test_tabs
-
-pub const arrived = "Village 4021, 120 spills Best Home at last, in Year 78"
-pub const went_dark = "Village 4021, 119 spills The lamp went out in Year 100"
-
-pub fn listed(tab: BrowserTab) -> List<Text> {
-  tab.click("Logbook")
-  tab.texts(css(".logbook li"))
-}
-
-// Has the tab fly the last weeks of a voyage whose engine has gone out by then.
-pub fn finish(tab: BrowserTab, id: Str, voyage: Voyage) {
-  nearly = played(voyage.number, voyage.ship.week - 2, it => voyage.presses[it.ship.week])
-  tab.store(:local, keeping.storage_key, Flight.of(id, nearly).write())
-  tab.press("p")
-  wait_weeks(4)
-  expect tab.is_visible(css(".arrival"))
-}
-
-// The steady plan in Village 4021, and then a burn throughout.
-pub fn open_with_two_entries() -> BrowserTab {
-  tab = open_tab("/")
-  finish(tab, "steady", flown_steadily(4021))
-  finish(tab, "dark", played(4021, 5200, _ => true))
-  tab
-}
 
 test "an empty logbook says what it's for, and an abandoned voyage leaves it empty" {
   tab = open_with(played(4021, 6, _ => true))
@@ -73,15 +52,15 @@ test "a damaged entry is left out, and so is a damaged voyage, but the other ent
 
 test "an entry that there's no room for is listed for now, and kept once there is" {
   tab = open_blank_tab()
-  tab.store(:local, keeping.storage_key, Flight.of("steady", flown_steadily(4021)).write())
+  store_voyage(tab, "steady", flown_steadily(4021))
   tab.set_storage_full(true)
   tab.visit("/")
-  expect listed(tab) == [arrived] and tab.is_visible("This voyage won't be kept.")
+  expect listed(tab) == [arrived] and tab.is_visible(unkept)
   expect shown(tab, "#best") == "Best arrival: 120 spills"
 
   tab.set_storage_full(false)
   tab.reload()
-  expect listed(tab) == [arrived] and not tab.is_visible("This voyage won't be kept.")
+  expect listed(tab) == [arrived] and not tab.is_visible(unkept)
   expect tab.stored(:local, "{key_prefix}steady") is not none
 }
 

@@ -3,17 +3,15 @@
 import random
 import test_tabs { BrowserTab, css, open_blank_tab, open_tab, wait }
 import ./keeping
-import ./logbook { arrived, listed }
-import ./playing {
-  clear_storage, expect_paused_at, gauges, open_with, shown, start_burning, wait_weeks,
-}
 import ./rules/flight { Flight, old_json }
+import ./rules/pilots { flown_steadily, is_held_steadily, is_held_with_taps, played }
 import ./rules/sealed { sealed }
-import ./rules/voyage { Voyage, flown_steadily, is_held_steadily, is_held_with_taps, played }
+import ./rules/voyage { Voyage }
+import ./testing/playing { burn_and_pause, start_burning, wait_weeks }
+import ./testing/reading { expect_paused_at, gauges, listed, shown, unkept }
+import ./testing/saves { arrived, clear_storage, open_with }
 
 with test_tabs
-
-const unkept = "This voyage won't be kept."
 
 fn old_tab_keeps(tab: BrowserTab, flight_json: Str) {
   tab.store(:local, "voyage", sealed(flight_json))
@@ -102,9 +100,7 @@ test "once a week has been flown here, nothing that an old tab does changes the 
     if weeks == 0 or rng.chance(0.5) {
       // A reload leaves no part of a week over, so these are just 3.
       tab.reload()
-      start_burning(tab, 3)
-      tab.press("p")
-      tab.key_up("space")
+      burn_and_pause(tab, 3)
       weeks += 3
     }
 

@@ -1,28 +1,12 @@
-import test_tabs { BrowserTab, TestColor, becomes_true, css, open_tab }
-import ./playing { shown, start_burning, wait_weeks }
-import ./png_reading { Png, read_png }
-import ./rules/village { House, couple_born }
-import ./scene/skyline { sites_of }
-import ./views/picture { lamplight, window_light }
+import test_tabs { TestColor, open_tab }
+import ./testing/pixels { color_on, lamplight, saved_postcard, skyline_in_register, window_light }
+import ./testing/playing { start_burning, wait_weeks }
+import ./testing/png_reading { Png }
+import ./testing/reading { shown }
 
 with test_tabs
 
 const paper = TestColor { r: 0xf6, g: 0xec, b: 0xd6, a: 255 }
-
-pub fn saved_postcard(tab: BrowserTab) -> Png {
-  tab.click("Save a postcard")
-  expect becomes_true(20s, () => tab.downloads().size == 1)
-  card = read_png(tab.downloads()[0].body)
-  expect card.width == 1600 and card.height == 1040
-  card
-}
-
-// The color that a postcard has at a point of the scene.
-pub fn color_on(card: Png, x: F64, y: F64) -> TestColor {
-  zoom = 1600.0 / 1270.0
-  left = (800.0 + (x - 70.0) * zoom).to_int_clamped(0, 1599)
-  card.color(left, (440.0 + (y + 180.0) * zoom).to_int_clamped(0, 1039))
-}
 
 // Where each piece of writing starts and ends, between two heights.
 fn writing(card: Png, top: Int, bottom: Int) -> List<(Int, Int)> {
@@ -50,10 +34,7 @@ test "the postcard shows each stack at the leans in the register, above a captio
   card = saved_postcard(tab)
   expect color_on(card, 285.0, -310.0) == lamplight
 
-  tab.click("Houses")
-  leans =
-    tab.texts(css("tbody td")).filter_map(cell => cell.strip_suffix("°")?.replace(".", "").to_int())
-  sites = sites_of(leans.reversed().map(lean => House { couple: couple_born(0), built: 0, lean }))
+  sites = skyline_in_register(tab)
   expect sites.size == 27
 
   // Each of these houses tops a stack, so it has a round window in its gable.

@@ -1,5 +1,5 @@
+import ./pilots { played }
 import ./village { couple_born }
-import ./voyage { played }
 
 test "a house's line gives its builder, their age and its lean" {
   house = House { couple: couple_born(-1000), built: 105, lean: 84 }

@@ -1,4 +1,4 @@
-import ./voyage { careful_pilot, played }
+import ./pilots { careful_pilot, played }
 
 test "a voyage with no spills earns the best name" {
   expect verdict(played(1, 5200, careful_pilot), :orbit).ends_with("the Steady Hand.")

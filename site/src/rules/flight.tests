@@ -1,7 +1,7 @@
 import random
 import ./ending { verdict }
 import ./forecast { course_flown }
-import ./voyage { flown_steadily, is_held_with_taps, outcome, played }
+import ./pilots { flown_steadily, is_held_with_taps, outcome, played }
 
 test "a voyage that's kept and flown again is the same in every part" (
   village: VillageNumber,

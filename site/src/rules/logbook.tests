@@ -1,4 +1,4 @@
-import ./voyage { flown_steadily, played }
+import ./pilots { flown_steadily, played }
 
 test "an entry reads back, and opens as the voyage that was flown" {
   voyage = if each(true, false) { flown_steadily(4021) } else { played(4021, 5200, _ => true) }

@@ -1,15 +1,5 @@
-import ./ending { headline }
+import ./pilots { careful_pilot, flown_steadily, is_held_with_taps, outcome, played }
 import ./spills { kitchen_range }
-
-// Plays until `last_week` or the voyage's end, with `pilot` working the button.
-pub fn played(number: VillageNumber, last_week: Int, pilot: fn(Voyage) -> Bool) -> Voyage {
-  var voyage = Voyage(number)
-  while voyage.ship.is_under_way() and voyage.ship.week < last_week {
-    voyage.pass_week(pilot(voyage))
-  }
-
-  voyage
-}
 
 test "the founders' houses stand straight" (number: VillageNumber) {
   expect Voyage(number).village.houses.map(house => house.lean) == [0, 0, 0, 0, 0]
@@ -76,31 +66,9 @@ test "only the top house of each stack counts" {
   expect village.top_houses() == [0, 2, 3, 6, 7, 8, 9].map(index => village.houses[index])
 }
 
-// Holds the button whenever the burn could still die away without spilling anything.
-pub fn careful_pilot(voyage: Voyage) -> Bool {
-  var ship = voyage.ship.after_week(true)
-  (_, most) = kitchen_range(voyage.village.top_houses())
-  if ship.thrust > min(most, 24) { return false }
-  while ship.thrust > 4 and ship.is_under_way() {
-    week = ship.latest_week()
-    if voyage.marrying_in(week) is not none { return false }
-    if ship.thrust > 6 and harvest_in(year_of(week)).has(week) { return false }
-    ship = ship.after_week(false)
-  }
-
-  true
-}
-
 test "a careful pilot can reach orbit without a single spill" {
   voyage = played(each(1, 2, 3), 5200, careful_pilot)
   expect voyage.ship.fate() == :orbit and voyage.spill_count() == 0
-}
-
-// In every year, 23 weeks held, 16 off, 8 held and 5 off.
-pub fn is_held_steadily(week: Int) -> Bool { week % 52 < 23 or 39 <= week % 52 < 47 }
-
-pub fn flown_steadily(number: VillageNumber, last_week: Int = 5200) -> Voyage {
-  played(number, last_week, it => is_held_steadily(it.ship.week))
 }
 
 // Kept voyages and links rely on this, so a change to how people are drawn has to keep it.
@@ -109,17 +77,6 @@ test "a number always gives the same people and weddings" {
   expect voyage.couples[founding_couples].names() == "Milo and Suki"
   expect (voyage.ship.fuel, voyage.spill_count(), voyage.village.houses.size) == (2_510, 120, 43)
   expect flown_steadily(7).spill_count() == 120 and Voyage(7).couples != voyage.couples
-}
-
-// In every year, 24 weeks held, 10 off, and nine taps of one week held and one off.
-pub fn is_held_with_taps(week: Int) -> Bool {
-  week % 52 < 24 or (week % 52 >= 34 and week % 2 == 0)
-}
-
-// The headline, the fuel, the spills and the houses.
-pub fn outcome(voyage: Voyage) -> (Text, Int, Int, Int) {
-  fate = voyage.ship.fate() else panic("the voyage hasn't ended")
-  (headline(voyage.ship, fate), voyage.ship.fuel, voyage.spill_count(), voyage.village.houses.size)
 }
 
 test "a pilot who taps through every autumn gets home, having lit a cold engine just once" {

@@ -1,9 +1,8 @@
 import codec
 import test_tabs { BrowserTab, TestColor, css }
-import ../playing { start_burning, wait_weeks }
-import ../rules/village { couple_born }
-import ../rules/voyage { played }
-import ../views/picture { open_still_tab, pixel_of, plaque_at }
+import ../rules/pilots { played }
+import ../testing/pixels { open_still_tab, pixel_of, plaque_at, skyline_in_register }
+import ../testing/playing { start_burning, wait_weeks }
 
 test "a chimney is part of its house, and the street below it isn't" {
   village = played(1, 0, _ => false).village
@@ -65,10 +64,7 @@ test "the plaque names whichever house is painted under the pointer, and never t
   tab.press("p")
   tab.resize(1920, 1080)
   wait_weeks(4)
-  tab.click("Houses")
-  leans =
-    tab.texts(css("tbody td")).filter_map(cell => cell.strip_suffix("°")?.replace(".", "").to_int())
-  sites = sites_of(leans.reversed().map(lean => House { couple: couple_born(0), built: 0, lean }))
+  sites = skyline_in_register(tab)
 
   // The colors are read first, since pointing draws an outline.
   samples = sites[7..].flat_map(site => points_around(site)).map(at => (at, paint_at(tab, at)))

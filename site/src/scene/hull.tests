@@ -1,9 +1,9 @@
 import test_tabs { BrowserTab, TestColor, open_blank_tab, wait }
-import ../keeping
-import ../playing { fuel, shown, start_burning, wait_weeks }
-import ../rules/flight { Flight }
-import ../rules/voyage { played }
-import ../views/picture { color }
+import ../rules/pilots { played }
+import ../testing/pixels { color }
+import ../testing/playing { start_burning, wait_weeks }
+import ../testing/reading { fuel, shown }
+import ../testing/saves { store_voyage }
 
 with test_tabs
 
@@ -77,11 +77,7 @@ test "a pause doesn't cool the engine, nor does a reload, but a new voyage begin
 
 test "the glow ends with the voyage" {
   tab = open_village()
-  tab.store(
-    :local,
-    keeping.storage_key,
-    Flight.of("kept", played(4021, 1950, it => it.ship.week == 1948)).write(),
-  )
+  store_voyage(tab, "kept", played(4021, 1950, it => it.ship.week == 1948))
   wait(100ms)
   expect nozzle(tab) == dull_red
   tab.press("p")

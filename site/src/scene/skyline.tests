@@ -1,4 +1,4 @@
-import ../rules/voyage { played }
+import ../rules/pilots { played }
 import ./hull { dome_corner, dome_height, half_width }
 
 test "a house leans away from the engine" {

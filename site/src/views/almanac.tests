@@ -1,5 +1,7 @@
 import test_tabs { BrowserTab, becomes_true, css, open_tab }
-import ../playing { shown, start_burning, wait_weeks }
+import ../testing/boxes { expect_labels_cover_nothing }
+import ../testing/playing { start_burning, wait_weeks }
+import ../testing/reading { shown }
 
 with test_tabs
 
@@ -63,21 +65,6 @@ test "a cake falls while its wedding is on the line marked now" {
   expect becomes_true(4s, () => tab.is_visible(css(".cake.spoiled")))
   wedding = tab.bounding_box(css(".cake.spoiled"))
   expect wedding.x <= tab.bounding_box(css(".now")).x <= wedding.x + wedding.width
-}
-
-pub fn expect_labels_cover_nothing(tab: BrowserTab) {
-  now = tab.bounding_box(css(".now")).x
-  dot = tab.bounding_box(css(".now b"))
-  ahead = tab.bounding_boxes(css(".occasion")).filter(box => box.x + box.width >= now)
-  strip = tab.bounding_box(css(".almanac"))
-  labels = tab.bounding_boxes(css(".limit span, .now span"))
-  for index, label in labels {
-    expect not label.overlaps(dot) and not ahead.any(occasion => label.overlaps(occasion))
-
-    // Each can be read, too.
-    expect not labels[..index].any(other => other.overlaps(label))
-    expect strip.x <= label.x and strip.y <= label.y <= strip.y + strip.height - label.height
-  }
 }
 
 test "on a phone, the whole dot can be seen as it reaches the kitchens' limit" {

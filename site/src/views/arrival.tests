@@ -1,9 +1,9 @@
 import test_tabs { BrowserTab, becomes_true, css, open_tab }
-import ../logbook { finish }
-import ../playing { fuel, shown, start_burning, wait_weeks }
-import ../postcard { color_on, saved_postcard }
-import ../rules/voyage { flown_steadily, played }
-import ./picture { color, lamplight, open_still_tab }
+import ../rules/pilots { flown_steadily, played }
+import ../testing/pixels { color, color_on, lamplight, open_still_tab, saved_postcard }
+import ../testing/playing { start_burning, wait_weeks }
+import ../testing/reading { fuel, gauges, shown }
+import ../testing/saves { finish }
 
 with test_tabs
 
@@ -62,7 +62,7 @@ test "a late, hard burn reaches orbit, and its spills are tallied and remembered
   expect tab.stored(:local, "fewest-spills") == "{min(record, 79)}"
 
   tab.click("New village")
-  expect tab.texts(css(".gauges dd")) == ["Spring, Year 1", "0°", "40.0 km/s", "33,000", "0"]
+  expect gauges(tab) == ["Spring, Year 1", "0°", "40.0 km/s", "33,000", "0"]
   expect tab.count(css(".chronicle li")) == 1
 }
 
@@ -83,7 +83,7 @@ test "a ship that brakes at once is still far out when the lamp fails, and sets 
   expect shown(tab, ".arrival h2") == "The lamp went out in Year 100"
   expect shown(tab, "#verdict").starts_with("It's a long way to go by candle.")
   expect shown(tab, "#verdict").contains(" Of 55 houses, ")
-  expect tab.texts(css(".gauges dd"))[..4] == ["Winter, Year 100", "0°", "10.0 km/s", "2,990"]
+  expect gauges(tab)[..4] == ["Winter, Year 100", "0°", "10.0 km/s", "2,990"]
   expect not tab.is_visible(css("#best")) and tab.stored(:local, "fewest-spills") is none
 
   wait_weeks(60)
@@ -92,7 +92,7 @@ test "a ship that brakes at once is still far out when the lamp fails, and sets 
 
   // There's nothing left to lose, so nobody is asked.
   tab.click("Start over")
-  expect tab.texts(css(".gauges dd")) == ["Spring, Year 1", "0°", "40.0 km/s", "33,000", "0"]
+  expect gauges(tab) == ["Spring, Year 1", "0°", "40.0 km/s", "33,000", "0"]
   wait_weeks(8)
   expect color(tab, 285.0, -310.0) == lamplight
 }

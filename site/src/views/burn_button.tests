@@ -1,7 +1,8 @@
 import random
 import test_tabs { BrowserTab, becomes_true, css, open_tab, wait }
-import ../playing { fuel, is_burning, shown, wait_weeks }
 import ../rules/ship { Ship }
+import ../testing/playing { wait_weeks }
+import ../testing/reading { fuel, is_burning, shown }
 
 with test_tabs
 

@@ -1,5 +1,6 @@
 import test_tabs { css, open_tab }
-import ../playing { shown, start_burning, wait_weeks }
+import ../testing/playing { start_burning, wait_weeks }
+import ../testing/reading { shown }
 
 with test_tabs
 

@@ -1,8 +1,9 @@
 import test_tabs { BrowserTab, becomes_true, css, open_tab, role, wait }
-import ../logbook { arrived, finish, listed, open_with_two_entries, went_dark }
-import ../playing { expect_paused_at, fuel, gauges, shown, start_burning, wait_weeks }
-import ../rules/voyage { flown_steadily, played }
-import ./picture { color, lamplight, plaque_at }
+import ../rules/pilots { flown_steadily, played }
+import ../testing/pixels { color, lamplight, plaque_at }
+import ../testing/playing { start_burning, wait_weeks }
+import ../testing/reading { expect_paused_at, fuel, gauges, listed, shown }
+import ../testing/saves { arrived, finish, open_with_two_entries, went_dark }
 
 with test_tabs
 

@@ -1,6 +1,8 @@
-import test_tabs { BrowserTab, TestColor, becomes_true, css, open_blank_tab, open_tab }
-import ../rules/voyage { played }
-import ../playing { shown, start_burning, wait_weeks }
+import test_tabs { TestColor, becomes_true, css, open_tab }
+import ../rules/pilots { played }
+import ../testing/pixels { color, lamplight, open_still_tab, pixel_of, plaque_at, window_light }
+import ../testing/playing { start_burning, wait_weeks }
+import ../testing/reading { shown }
 
 with test_tabs
 
@@ -9,29 +11,6 @@ const fuel_orange = TestColor { r: 0xff, g: 0xab, b: 0x4a, a: 255 }
 const tablecloth = TestColor { r: 0xd9, g: 0x6a, b: 0x94, a: 255 }
 const apple = TestColor { r: 0xe0, g: 0x3b, b: 0x30, a: 255 }
 const flame = TestColor { r: 0xff, g: 0xf6, b: 0xd8, a: 255 }
-pub const window_light = TestColor { r: 0xff, g: 0xdf, b: 0x82, a: 255 }
-pub const lamplight = TestColor { r: 255, g: 247, b: 214, a: 255 }
-
-// With reduced motion the camera doesn't roll, so the scene stays where these tests look for it.
-pub fn open_still_tab() -> BrowserTab {
-  tab = open_blank_tab()
-  tab.set_reduced_motion(true)
-  tab.visit("/")
-  tab.set_frame_rate(20)
-  tab
-}
-
-// The pixel of the canvas that shows a point of the scene.
-pub fn pixel_of(tab: BrowserTab, x: F64, y: F64, view_height: F64 = 690.0) -> (F64, F64) {
-  canvas = tab.bounding_box(css("canvas"))
-  zoom = min(canvas.width / 1270.0, canvas.height / view_height)
-  (canvas.width / 2.0 + (x - 70.0) * zoom, canvas.height / 2.0 + (y + 180.0) * zoom)
-}
-
-pub fn color(tab: BrowserTab, x: F64, y: F64, view_height: F64 = 690.0) -> TestColor {
-  (left, top) = pixel_of(tab, x, y, view_height: view_height)
-  tab.color_at(css("canvas"), left, top)
-}
 
 test "a burn swings the lamp, sends the pond up its far bank and drains a tank" {
   tab = open_still_tab()
@@ -54,13 +33,6 @@ test "in the villagers' view, the lamp hangs straight down from a dome that has 
   // Turning by 30° about (70, -180) takes the lamp's hook from (285, -480) to (406, -332).
   start_burning(tab, 50)
   expect color(tab, 406.0, -162.0, view_height: 1035.0) == lamplight
-}
-
-pub fn plaque_at(tab: BrowserTab, x: F64, y: F64) -> Text {
-  (left, top) = pixel_of(tab, x, y)
-  tab.point_at(css("canvas"), left, top)
-  wait_weeks(4)
-  tab.texts(css(".plaque")).join("")
 }
 
 test "a gable names its house, and the sky beside its peak names nobody" {

@@ -1,5 +1,5 @@
 import test_tabs { css, open_tab }
-import ../playing { start_burning }
+import ../testing/playing { start_burning }
 
 with test_tabs
 

@@ -1,5 +1,6 @@
 import test_tabs { open_tab }
-import ../playing { fuel, is_burning, shown, start_burning, wait_weeks }
+import ../testing/playing { start_burning, wait_weeks }
+import ../testing/reading { fuel, is_burning, shown }
 
 with test_tabs
 
