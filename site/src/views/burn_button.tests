@@ -1,10 +1,64 @@
 import random
-import test_tabs { BrowserTab, becomes_true, css, open_tab, wait }
+import test_tabs { BrowserTab, becomes_true, css, open_blank_tab, open_tab, wait }
 import ../rules/ship { Ship }
-import ../testing/playing { wait_weeks }
+import ../testing/playing { start_burning, wait_weeks }
 import ../testing/reading { fuel, is_burning, shown }
 
 with test_tabs
+
+test "the briefest click fires the engine for one week" {
+  tab = open_tab("/")
+  tab.click(css("#burn"))
+  wait(1s)
+  expect fuel(tab) == 33_000 - 12
+}
+
+test "a pointer that slides off the button still lets go of it" {
+  tab = open_tab("/")
+  tab.hover(css("#burn"))
+  tab.pointer_down()
+  tab.point_at(css("h1"), 5.0, 5.0)
+  expect is_burning(tab)
+  tab.pointer_up()
+  expect not is_burning(tab)
+}
+
+test "the engine burns until the key and the pointer have both let go" {
+  tab = open_tab("/")
+  tab.key_down("space")
+  tab.click(css("#burn"))
+  expect is_burning(tab)
+  tab.key_up("space")
+  expect not is_burning(tab)
+}
+
+test "Enter holds the button while it has the focus" {
+  tab = open_tab("/")
+  tab.focus(css("#burn"))
+  tab.key_down("enter")
+  expect is_burning(tab)
+  tab.key_up("enter")
+  expect not is_burning(tab)
+}
+
+test "an interrupted touch lets go" {
+  tab = open_blank_tab()
+  tab.add_touch_screen()
+  tab.visit("/")
+  tab.finger_down(css("#burn"), 30.0, 30.0)
+  expect is_burning(tab)
+  tab.cancel_touch()
+  expect not is_burning(tab)
+}
+
+test "leaving the tab lets go and stops the clock" {
+  tab = open_tab("/")
+  start_burning(tab, 3)
+  tab.hide()
+  tab.show()
+  wait(1s)
+  expect not is_burning(tab) and fuel(tab) == 33_000 - 22 and shown(tab, "#tilt") == "6°"
+}
 
 // A click with no press before it, as voice control or a switch may send.
 fn bare_click(tab: BrowserTab) { tab.fire_event(css("#burn"), "click") }
