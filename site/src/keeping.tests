@@ -1,7 +1,6 @@
 import random
 import test_tabs { BrowserTab, css, open_blank_tab, open_tab, wait }
 import ./rules/chronicle { lines_of }
-import ./rules/flight { old_text }
 import ./rules/pilots { flown_steadily, played }
 import ./testing/pixels { color, lamplight }
 import ./testing/playing { burn_and_pause, start_burning, wait_weeks }
@@ -160,33 +159,6 @@ test "a yes doesn't throw away a voyage that began after the question" {
   wait(1s)
   tab.click("Cancel")
   expect_paused_at(tab, 12, 32_948)
-}
-
-// Some taps of one week held and one off, as the page kept them before engines stayed warm.
-fn old_taps(taps: Int) -> Text { old_text(2 * taps, week => week % 2 == 0) }
-
-test "an old voyage gets no fuel back, and its next lighting is free in every tab" {
-  first = open_blank_tab()
-  first.store(:local, old_tabs.voyage_key, old_taps(10))
-  first.visit("/")
-  second = open_tab("/")
-  expect_paused_at(first, 0, 32_880)
-  start_burning(first, 6)
-  first.reload()
-  for tab in [first, second] { expect_paused_at(tab, 12, 32_838) }
-}
-
-test "a tab follows one that still has the old page, and gives back none of what that spent" {
-  tab = open_blank_tab()
-  tab.store(:local, old_tabs.voyage_key, old_taps(5))
-  tab.visit("/")
-  tab.store(:local, old_tabs.voyage_key, old_taps(10))
-  expect_paused_at(tab, 0, 32_880)
-
-  // The same presses would be cheaper if the engine had always stayed warm.
-  cheaper = played(4021, 22, it => it.ship.week % 2 == 0)
-  tab.store(:local, old_tabs.voyage_key, Flight.of("old", cheaper).write())
-  expect_paused_at(tab, 0, 32_880)
 }
 
 const unread = "Your voyage couldn't be read, so this is a new one."

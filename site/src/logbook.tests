@@ -1,9 +1,8 @@
 import test_tabs { css, open_blank_tab, open_tab }
 import ./keeping
-import ./rules/flight { old_json }
-import ./rules/pilots { flown_steadily, is_held_steadily, is_held_with_taps, played }
+import ./rules/pilots { flown_steadily, played }
 import ./testing/playing { wait_weeks }
-import ./testing/reading { gauges, listed, shown, unkept }
+import ./testing/reading { listed, shown, unkept }
 import ./testing/saves {
   arrived, finish, open_with, open_with_two_entries, store_voyage, went_dark,
 }
@@ -62,31 +61,4 @@ test "an entry that there's no room for is listed for now, and kept once there i
   tab.reload()
   expect listed(tab) == [arrived] and not tab.is_visible(unkept)
   expect tab.stored(:local, "{key_prefix}steady") is not none
-}
-
-// The checksums are the ones that the old page wrote.
-test "entries from before engines stayed warm are listed, and open, as they ended" {
-  set_time_limit(2m)
-  tab = open_blank_tab()
-  (tapped, steady) =
-    (old_json("tapped", 3618, is_held_with_taps), old_json("steady", 4041, is_held_steadily))
-  tab.store(:local, "logbook/tapped", `2f3859db{"place":1,"flight":` + tapped + `,"spills":164}`)
-  tab.store(:local, "logbook/steady", `c443f53e{"place":1,"flight":` + steady + `,"spills":120}`)
-  tab.store(:local, "voyage", "af997d1a" + tapped)
-  tab.visit("/")
-  flew_past = "We flew past in Year 70, at 11.9 km/s"
-  expect shown(tab, ".arrival h2") == flew_past and gauges(tab)[3..] == ["0", "164"]
-  expect listed(tab).sorted() == [arrived, "Village 4021, 164 spills {flew_past}"]
-
-  tab.click(css(".logbook button", text: arrived))
-  expect gauges(tab)[3..] == ["2,030", "120"]
-
-  // Flying its village again is a new voyage, with the new rule.
-  tab.click("Fly this village again")
-  for _ in 0..2 {
-    tab.press("space")
-    wait_weeks(3)
-  }
-
-  expect gauges(tab)[3] == "32,986"
 }

@@ -1,21 +1,20 @@
-// Here `store` stands for a tab that has had its page open since before engines stayed warm. Its
-// keys are written out, since that page can't be changed.
+// Here `store` stands for an old tab. Its keys are written out, since its page can't be changed.
 import random
 import test_tabs { BrowserTab, css, open_blank_tab, open_tab, wait }
 import ./keeping
-import ./rules/flight { Flight, old_json }
 import ./rules/pilots { flown_steadily, is_held_steadily, is_held_with_taps, played }
-import ./rules/sealed { sealed }
-import ./rules/voyage { Voyage }
+import ./testing/old_saves { full_price_entry, full_price_save, warm_save }
 import ./testing/playing { burn_and_pause, start_burning, wait_weeks }
 import ./testing/reading { expect_paused_at, gauges, listed, shown, unkept }
 import ./testing/saves { arrived, clear_storage, open_with }
 
 with test_tabs
 
-fn old_tab_keeps(tab: BrowserTab, flight_json: Str) {
-  tab.store(:local, "voyage", sealed(flight_json))
-}
+fn old_tab_keeps(tab: BrowserTab, save: Str?) { tab.store(:local, "voyage", save) }
+
+fn old_tab_logs(tab: BrowserTab, id: Str, entry: Str?) { tab.store(:local, "logbook/{id}", entry) }
+
+fn steady_entry() -> Text { full_price_entry("steady", 4041, is_held_steadily, 120) }
 
 // Village 4021 by the tapping plan, paused. The tab itself flies the last week, which is one off.
 fn open_after_tapping(weeks: Int) -> BrowserTab {
@@ -31,7 +30,7 @@ test "a tap in an old tab takes no fuel, undoes no spill and changes no house" {
   set_time_limit(3m)
   (weeks, fuel_left, spills) = each((51 * 52, 3_308, "174"), (20 * 52, 21_350, "67"))
   tab = open_after_tapping(weeks)
-  old_tab_keeps(tab, old_json("kept", weeks + 1, is_held_with_taps))
+  old_tab_keeps(tab, full_price_save("kept", weeks + 1, is_held_with_taps))
   for is_reloaded in [false, true] {
     if is_reloaded { tab.reload() }
     expect_paused_at(tab, 0, fuel_left)
@@ -49,18 +48,13 @@ test "a tap in an old tab takes no fuel, undoes no spill and changes no house" {
 test "an old tab's New village doesn't throw away a voyage that's coasting home" {
   set_time_limit(3m)
   tab = open_after_tapping(71 * 52 + 10)
-  old_tab_keeps(tab, old_json("next", 0, _ => false))
+  old_tab_keeps(tab, full_price_save("next", 0, _ => false))
   for is_reloaded in [false, true] {
     if is_reloaded { tab.reload() }
     expect_paused_at(tab, 0, 2_990)
     expect shown(tab, "#date").ends_with("Year 72") and shown(tab, "#spills") == "176"
     expect listed(tab) == []
   }
-}
-
-fn old_tab_logs(tab: BrowserTab, id: Str, weeks: Int, is_held: fn(Int) -> Bool, spills: Int) {
-  entry = `{"place":1,"flight":` + old_json(id, weeks, is_held) + `,"spills":` + "{spills}}"
-  tab.store(:local, "logbook/{id}", sealed(entry))
 }
 
 // All that an old tab can do to what the browser holds. It knows the voyage as "kept".
@@ -75,24 +69,25 @@ type Meddling =
 
 fn meddle(tab: BrowserTab, meddling: Meddling, weeks: Int) {
   match meddling {
-    :fly_on => old_tab_keeps(tab, old_json("kept", weeks + 3, _ => true))
-    :fly_another_way => old_tab_keeps(tab, old_json("kept", weeks + 3, week => week % 2 == 0))
+    :fly_on => old_tab_keeps(tab, full_price_save("kept", weeks + 3, _ => true))
+    :fly_another_way =>
+      old_tab_keeps(tab, full_price_save("kept", weeks + 3, week => week % 2 == 0))
     :end_it => {
-      old_tab_keeps(tab, old_json("kept", 1951, _ => false))
-      old_tab_logs(tab, "kept", 1951, _ => false, 0)
+      old_tab_keeps(tab, full_price_save("kept", 1951, _ => false))
+      old_tab_logs(tab, "kept", full_price_entry("kept", 1951, _ => false, 0))
     }
-    :start_anew => old_tab_keeps(tab, old_json("next", 0, _ => false))
-    :fly_anew => old_tab_keeps(tab, old_json("next", 6, _ => true))
-    :fail_to_keep => tab.store(:local, "voyage", none)
-    :trim_logbook => tab.store(:local, "logbook/steady", none)
+    :start_anew => old_tab_keeps(tab, full_price_save("next", 0, _ => false))
+    :fly_anew => old_tab_keeps(tab, full_price_save("next", 6, _ => true))
+    :fail_to_keep => old_tab_keeps(tab, none)
+    :trim_logbook => old_tab_logs(tab, "steady", none)
   }
 }
 
 test "once a week has been flown here, nothing that an old tab does changes the voyage or the logbook" {
   set_time_limit(5m)
   var tab = open_blank_tab(), rng = random.new(each(1, 2)), weeks = 0
-  old_tab_logs(tab, "steady", 4041, is_held_steadily, 120)
-  old_tab_keeps(tab, old_json("kept", 0, _ => false))
+  old_tab_logs(tab, "steady", steady_entry())
+  old_tab_keeps(tab, full_price_save("kept", 0, _ => false))
   tab.visit("/")
   var meddlings = Meddling.all[..] + Meddling.all
   rng.shuffle(edit meddlings)
@@ -130,19 +125,14 @@ test "a voyage that an old tab has logged still gets its true entry" {
   expect listed(tab) == ["Village 4021, 176 spills Best Home at last, in Year 74"]
 }
 
-// The page that came between the two had warm engines, but still used the old page's keys.
-fn later_page_keeps(tab: BrowserTab, id: Str, voyage: Voyage) {
-  tab.store(:local, "voyage", Flight.of(id, voyage).write())
-}
-
-test "a voyage from either earlier page is found as it was, and flies on" {
+test "a voyage from any earlier page is found as it was, and flies on" {
   set_time_limit(3m)
   tab = open_blank_tab()
   fuel_left = each(20_200, 20_390)
   if fuel_left == 20_200 {
-    old_tab_keeps(tab, old_json("kept", 20 * 52, is_held_steadily))
+    old_tab_keeps(tab, full_price_save("kept", 20 * 52, is_held_steadily))
   } else {
-    later_page_keeps(tab, "kept", flown_steadily(4021, last_week: 20 * 52))
+    old_tab_keeps(tab, warm_save("kept", flown_steadily(4021, last_week: 20 * 52)))
   }
 
   tab.visit("/")
@@ -156,25 +146,25 @@ test "a voyage from either earlier page is found as it was, and flies on" {
 test "until a week is flown here, an earlier page's voyages and entries are followed" {
   set_time_limit(3m)
   tab = open_tab("/")
-  old_tab_logs(tab, "steady", 4041, is_held_steadily, 120)
-  old_tab_keeps(tab, old_json("first", 3, _ => true))
+  old_tab_logs(tab, "steady", steady_entry())
+  old_tab_keeps(tab, full_price_save("first", 3, _ => true))
   expect_paused_at(tab, 6, 32_978)
   expect listed(tab) == [arrived]
 
   for (id, weeks, tilt, fuel_left) in [
     ("next", 6, 12, 32_948), ("next", 11, 17, 32_873), ("last", 3, 6, 32_978),
   ] {
-    later_page_keeps(tab, id, played(4021, weeks, _ => true))
+    old_tab_keeps(tab, warm_save(id, played(4021, weeks, _ => true)))
     expect_paused_at(tab, tilt, fuel_left)
     tab.reload()
     expect_paused_at(tab, tilt, fuel_left)
   }
 }
 
-test "a voyage that has had a warm engine is safe from an old tab as soon as it's opened" {
+test "a voyage that has had a warm engine is safe from the full-price page as soon as it's opened" {
   set_time_limit(3m)
   tab = open_blank_tab()
-  later_page_keeps(tab, "kept", played(4021, 6, _ => true))
+  old_tab_keeps(tab, warm_save("kept", played(4021, 6, _ => true)))
   tab.visit("/")
   for meddling in Meddling.all {
     meddle(tab, meddling, 6)
@@ -184,10 +174,10 @@ test "a voyage that has had a warm engine is safe from an old tab as soon as it'
   }
 }
 
-test "an old voyage doesn't come back once it's abandoned, or damaged, or can't be kept" {
+test "a full-price voyage doesn't come back once it's abandoned, or damaged, or can't be kept" {
   set_time_limit(2m)
   tab = open_blank_tab()
-  old_tab_keeps(tab, old_json("kept", 6, _ => true))
+  old_tab_keeps(tab, full_price_save("kept", 6, _ => true))
   tab.visit("/")
   match each("abandoned", "damaged", "not kept") {
     "abandoned" => {
@@ -220,4 +210,55 @@ test "after storage is cleared, an old tab neither replaces the voyage nor stops
   tab.reload()
   expect_paused_at(tab, 17, 32_873)
   expect listed(tab) == []
+}
+
+// Some taps of one week held and one off.
+fn full_price_taps(taps: Int) -> Text { full_price_save("kept", 2 * taps, week => week % 2 == 0) }
+
+test "a full-price voyage gets no fuel back, and its next lighting is free in every tab" {
+  first = open_blank_tab()
+  old_tab_keeps(first, full_price_taps(10))
+  first.visit("/")
+  second = open_tab("/")
+  expect_paused_at(first, 0, 32_880)
+  start_burning(first, 6)
+  first.reload()
+  for tab in [first, second] { expect_paused_at(tab, 12, 32_838) }
+}
+
+test "a tab follows one that still has the full-price page, and gives back none of what that spent" {
+  tab = open_blank_tab()
+  old_tab_keeps(tab, full_price_taps(5))
+  tab.visit("/")
+  old_tab_keeps(tab, full_price_taps(10))
+  expect_paused_at(tab, 0, 32_880)
+
+  // The same presses would be cheaper if the engine had always stayed warm.
+  cheaper = played(4021, 22, it => it.ship.week % 2 == 0)
+  old_tab_keeps(tab, warm_save("kept", cheaper))
+  expect_paused_at(tab, 0, 32_880)
+}
+
+test "full-price entries are listed, and open, as they ended" {
+  set_time_limit(2m)
+  tab = open_blank_tab()
+  old_tab_logs(tab, "tapped", full_price_entry("tapped", 3618, is_held_with_taps, 164))
+  old_tab_logs(tab, "steady", steady_entry())
+  old_tab_keeps(tab, full_price_save("tapped", 3618, is_held_with_taps))
+  tab.visit("/")
+  flew_past = "We flew past in Year 70, at 11.9 km/s"
+  expect shown(tab, ".arrival h2") == flew_past and gauges(tab)[3..] == ["0", "164"]
+  expect listed(tab).sorted() == [arrived, "Village 4021, 164 spills {flew_past}"]
+
+  tab.click(css(".logbook button", text: arrived))
+  expect gauges(tab)[3..] == ["2,030", "120"]
+
+  // Flying its village again is a new voyage, with the new rule.
+  tab.click("Fly this village again")
+  for _ in 0..2 {
+    tab.press("space")
+    wait_weeks(3)
+  }
+
+  expect gauges(tab)[3] == "32,986"
 }

@@ -1,4 +1,5 @@
 import random
+import ../testing/old_saves { full_price_save }
 import ./ending { verdict }
 import ./forecast { course_flown }
 import ./pilots { flown_steadily, is_held_with_taps, outcome, played }
@@ -42,24 +43,13 @@ test "no changed or missing letter passes for a voyage" {
   }
 }
 
-// A flight in Village 4021, in the JSON that the page wrote before engines stayed warm.
-pub fn old_json(id: Str, weeks: Int, is_held: fn(Int) -> Bool) -> Text {
-  marks = List.filled_by(weeks, week => if is_held(week) { "x" } else { "-" }).join("")
-  `{"id":"` + id + `","village":4021,"weeks":"` + marks.pad_end(5200, fill: '.') + `"}`
+fn full_price_flight(weeks: Int, is_held: fn(Int) -> Bool) -> Flight {
+  Flight.read(full_price_save("kept", weeks, is_held)) else panic("it can't be read")
 }
 
-pub fn old_text(weeks: Int, is_held: fn(Int) -> Bool) -> Text {
-  sealed(old_json("old", weeks, is_held))
-}
-
-fn old_flight(weeks: Int, is_held: fn(Int) -> Bool) -> Flight {
-  Flight.read(old_text(weeks, is_held)) else panic("it can't be read")
-}
-
-// The checksum and the figures are the old page's own.
-test "an old voyage that ran dry ends as it did, though the same presses would now get home" {
-  text = "af997d1a" + old_json("tapped", 3618, is_held_with_taps)
-  flight = Flight.read(text) else panic("it can't be read")
+// The figures are the full-price page's own.
+test "a full-price voyage that ran dry ends as it did, though the same presses would now get home" {
+  flight = full_price_flight(3618, is_held_with_taps)
   voyage = flight.replay()
   expect outcome(voyage) == ("We flew past in Year 70, at 11.9 km/s", 0, 164, 40)
   expect voyage.village.houses.sum(house => house.lean) == 2651 and flight.ship() == voyage.ship
@@ -67,20 +57,20 @@ test "an old voyage that ran dry ends as it did, though the same presses would n
   expect course_flown(voyage)[69].speed == voyage.ship.speed
 }
 
-test "an old ending keeps its verdict, though its engine had only just gone out" {
-  voyage = old_flight(1976, week => week % 2 == 0 and (week < 598 or week == 1974)).replay()
+test "a full-price ending keeps its verdict, though its engine had only just gone out" {
+  voyage = full_price_flight(1976, week => week % 2 == 0 and (week < 598 or week == 1974)).replay()
   expect voyage.ship.spare_fuel() == 0 and voyage.ship.weeks_out <= 4
   expect verdict(voyage, :flyby).starts_with("Lighting the engine")
 }
 
-test "an old voyage keeps what it paid, and has the new rule from its next week" {
+test "a full-price voyage keeps what it paid, and has the new rule from its next week" {
   weeks_out = each(1, 4, 5)
-  var voyage = old_flight(19 + weeks_out, week => week < 20 and week % 2 == 0).replay()
+  var voyage = full_price_flight(19 + weeks_out, week => week < 20 and week % 2 == 0).replay()
   expect voyage.ship.fuel == 32_880 and voyage.ship.is_warm() == (weeks_out <= 4)
 
   voyage.fly_on([true, false, true])
   expect voyage.ship.fuel == (if weeks_out <= 4 { 32_876 } else { 32_866 })
-  expect Flight.read(Flight.of("old", voyage).write())?.replay() == voyage
+  expect Flight.read(Flight.of("kept", voyage).write())?.replay() == voyage
 }
 
-expect old_flight(0, _ => false).replay() == Voyage(4021)
+expect full_price_flight(0, _ => false).replay() == Voyage(4021)
