@@ -6,7 +6,7 @@ sys.dont_write_bytecode = True
 from support.chromium import open_page, serve_site
 from support.clocks import AUTOPILOT, STEADY_YEAR, fly
 from support.controls import click
-from support.reading import all_shown, expect, logbook, reload_in, shown
+from support.reading import ARRIVED, all_shown, expect, logbook, reload_in, shown
 
 address = serve_site()
 with open_page(address + "?village=4021", AUTOPILOT) as tab:
@@ -30,8 +30,6 @@ with open_page(address + "?village=4021", AUTOPILOT) as tab:
     click(tab, "Copy link")
     tab.wait_until("!!document.querySelector('#link')", "A link that can't be copied isn't shown.")
     expect(tab.evaluate("getSelection().toString()"), address + "?village=4021", "Selected")
-
-ARRIVED = "Village 4021, 120 spills BestHome at last, in Year 78"
 
 with open_page(address + "?village=4021", AUTOPILOT) as tab:
     fly(tab, 100 * STEADY_YEAR)

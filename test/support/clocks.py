@@ -9,7 +9,7 @@ no real frames, so it's much faster. But nothing is painted, and its presses all
 
 STEADY_YEAR = [23, 16, 8, 5]
 
-# Frames come as usual, but their time only moves in `passWeeks`, so a slow machine changes nothing.
+# Frames come as usual, but their time only moves when asked, so a slow machine changes nothing.
 STEPPED_CLOCK = """
 {
   const nextFrame = requestAnimationFrame;
@@ -23,12 +23,22 @@ STEPPED_CLOCK = """
       await settle();
     }
   };
+
+  window.stall = seconds => {
+    time += 1000 * seconds;
+    return settle();
+  };
 }
 """
 
 
 def pass_weeks(tab, weeks):
     tab.finish(f"passWeeks({weeks})")
+
+
+def stall(tab, seconds):
+    """Gives the page its next frame only after this long."""
+    tab.finish(f"stall({seconds})")
 
 
 # Frames come only when `fly` asks for them.

@@ -1,4 +1,4 @@
-import ./pilots { careful_pilot, played }
+import ./pilots { careful_pilot, outcome, played }
 
 test "a voyage with no spills earns the best name" {
   expect verdict(played(1, 5200, careful_pilot), :orbit).ends_with("the Steady Hand.")
@@ -30,4 +30,21 @@ test "a postcard's small print counts the houses and the spills" {
     .ends_with("houses stand straight. We had 0 spills.")
   expect small_print(played(1, 11, _ => true)) == "All 5 houses stand straight. We had 1 spill."
   expect small_print(played(1, 52, _ => true)) == "All 5 houses stand straight. We had 4 spills."
+}
+
+// `plan` gives weeks held and weeks off in turn, and repeats every year.
+fn flown_by(plan: [Int]) -> Voyage {
+  var year = List<Bool>()
+  for index, weeks in plan { year.grow_by(weeks, index % 2 == 0) }
+  played(4021, 5200, it => year[it.ship.week % 52])
+}
+
+test "45 spills earn one name, and 47 the next" {
+  wobbly = flown_by([10, 1, 3, 1, 3, 1, 3, 1, 3, 12, 10, 4])
+  expect outcome(wobbly) is ("Home at last, in Year 72", 2_470, 45, _)
+  expect verdict(wobbly, :orbit) == "The village will remember you as Old Wobble."
+
+  rough = flown_by([10, 2, 6, 2, 6, 12, 10, 4])
+  expect outcome(rough) is ("Home at last, in Year 68", 2_440, 47, _)
+  expect verdict(rough, :orbit) == "The village will remember you as the Terror of Teapots."
 }

@@ -1,6 +1,6 @@
 import test_tabs { open_tab }
 import ../testing/playing { start_burning, wait_weeks }
-import ../testing/reading { fuel, is_burning, shown }
+import ../testing/reading { expect_paused_at, fuel, is_burning, shown }
 
 with test_tabs
 
@@ -59,4 +59,24 @@ test "the voyage doesn't fly on behind the question of abandoning it" {
   tab.press(each("space", "p"))
   wait_weeks(5)
   expect tab.is_visible("Paused") and fuel(tab) == 33_000 - 22
+}
+
+test "Ctrl+P and Meta+P don't pause, and a capital P that repeats pauses just once" {
+  tab = open_tab("/?village=4021")
+  start_burning(tab, 3)
+  for keys in ["ctrl+p", "meta+p"] {
+    tab.press(keys)
+    expect not tab.is_visible("Paused")
+  }
+
+  wait_weeks(3)
+  expect is_burning(tab) and shown(tab, "#tilt") == "12°" and fuel(tab) == 32_948
+  tab.key_down("shift")
+  tab.key_down("P")
+  for _ in 0..3 {
+    expect_paused_at(tab, 12, 32_948)
+    tab.key_repeat("P")
+  }
+
+  expect_paused_at(tab, 12, 32_948)
 }
