@@ -2,6 +2,7 @@
 // nothing here but the names that it lists. So a voyage goes forward or starts afresh, and never
 // back.
 import page
+import ./old_tabs
 import ./rules/flight { Flight }
 import ./rules/ship { Ship }
 import ./rules/village_number { VillageNumber, village_count }
@@ -31,7 +32,7 @@ pub fn begin_anew(village: VillageNumber?) {
 
 // Takes up a voyage that was kept. Returns false if it's this one, but isn't a way on from here.
 pub fn take_up(flight: Flight) -> Bool {
-  proved require not flight.would_spoil(@id, @voyage.ship)
+  proved require not old_tabs.would_spoil(flight, @id, @voyage.ship)
   claim if flight.id != old @id { result and @voyage == flight.replay() }
 
   // Whatever the browser holds, it can't take this voyage back.
@@ -44,8 +45,8 @@ pub fn take_up(flight: Flight) -> Bool {
       }
   }
 
-  // Weeks that were flown since engines stayed warm are never priced again, and the page from
-  // before then can't put another voyage in their place.
+  // Weeks that were flown since engines stayed warm are never priced again, and the full-price page
+  // can't put another voyage in their place.
   claim if old @voyage.ship.week > old @voyage.ship.warm_from {
     if flight.warm_from is none {
       @voyage == old @voyage and @id == old @id
@@ -64,13 +65,9 @@ pub fn take_up(flight: Flight) -> Bool {
   if not presses.starts_with(@voyage.presses) { return false }
   if flight.first_warm_week() == @voyage.ship.warm_from {
     @voyage.fly_on(presses[@voyage.presses.size..])
-    return true
+  } else {
+    @voyage = old_tabs.repriced(flight, @voyage) else return false
   }
 
-  // A tab that has been open since before engines stayed warm has flown on, at its own prices,
-  // before any other did.
-  later = flight.replay()
-  if not later.undoes_nothing_of(@voyage) { return false }
-  @voyage = later
   true
 }

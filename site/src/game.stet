@@ -140,13 +140,12 @@ pub fn catch_up() {
 }
 
 live other_tabs = storage.watch(keeping.storage_key, on.outside_change: catch_up())
-live other_old_tabs = storage.watch(old_tabs.voyage_key, on.outside_change: catch_up())
 
 task catch_up_on_return {
   loop {
     await Window.wait_for(["focus", "visibilitychange", "pageshow"])
     catch_up()
-    logbook.read_again()
+    logbook.catch_up()
   }
 }
 
@@ -184,11 +183,7 @@ fn pass_time(weeks: F64) {
     current.pass_week(@is_held or @has_fresh_press)
     @has_fresh_press = false
     keeping.keep()
-    if keeping.is_kept and not old_tabs.are_shut_out() {
-      logbook.move_old_entries()
-      old_tabs.shut_out()
-    }
-
+    if keeping.is_kept { old_tabs.shut_out() }
     if not current.voyage.ship.is_under_way() {
       stop(:ended)
       logbook.bring_up_to_date()

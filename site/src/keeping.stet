@@ -4,7 +4,6 @@ import ./current
 import ./old_tabs
 import ./rules/flight { Flight }
 
-// It's no longer than the old tabs' key, so that even a full browser can move a voyage here.
 pub const storage_key = "flight"
 const stamp_key = "stamp"
 
@@ -26,22 +25,9 @@ var last_stamp: Text? = none
 
 pub live is_kept = @standing == :kept
 
-// What an old tab has saved is the later, since `keep` removes it.
-fn kept_text() -> Text? {
-  own = Storage.get(:local, storage_key)
-  if old_tabs.are_shut_out() { return own }
-  theirs = Storage.get(:local, old_tabs.voyage_key) else return own
-  ours = Flight.read(own else return theirs) else return theirs
-  if Flight.read(theirs) is some(flight) and flight.would_spoil(ours.id, ours.ship()) {
-    own
-  } else {
-    theirs
-  }
-}
-
 // Takes up the voyage that's kept, if that has changed.
 pub fn look() -> Finding {
-  text = kept_text()
+  text = old_tabs.latest_save()
   stamp = Storage.get(:local, stamp_key)
   was_kept = @standing == :kept and (stamp == @last_stamp or stamp?.starts_with(current.id) == true)
   @last_stamp = stamp
@@ -49,8 +35,9 @@ pub fn look() -> Finding {
   is_only_copy = not was_kept and current.voyage.ship.is_in_mid_flight()
   @last_seen = text
   @standing = :unkept
-  flight = Flight.read(text else return :nothing_new) else return :damaged
-  if flight.would_spoil(current.id, current.voyage.ship) { return :nothing_new }
+  saved = text else return :nothing_new
+  flight = Flight.read(saved) else return :damaged
+  if old_tabs.would_spoil_current(flight) { return :nothing_new }
   if is_only_copy and flight.id != current.id {
     if flight.ship().is_in_mid_flight() { @standing = :displaced }
     return :nothing_new
@@ -58,9 +45,7 @@ pub fn look() -> Finding {
 
   if not current.take_up(flight) { return :nothing_new }
   @standing = :kept
-
-  // An old tab could still spoil its own key. Without room for a copy, the voyage just stays there.
-  if Storage.get(:local, storage_key) != text { _ = Storage.set(:local, storage_key, text) }
+  old_tabs.copy_out_of_reach(saved)
   if stamp is none { stamp_anew() }
   :taken_up
 }
@@ -73,11 +58,7 @@ fn stamp_anew() {
 pub fn keep() {
   if @standing == :displaced { return }
   text = Flight.of(current.id, current.voyage).write()
-  had_room = Storage.set(:local, storage_key, text)
-
-  // This comes second, so that other tabs never find nothing kept. It may make the room.
-  _ = Storage.set(:local, old_tabs.voyage_key, none)
-  if had_room or Storage.set(:local, storage_key, text) {
+  if old_tabs.save_over(text) {
     if @standing != :kept or @last_seen is none { stamp_anew() }
     @standing = :kept
     @last_seen = text

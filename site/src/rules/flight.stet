@@ -7,7 +7,7 @@ import ./voyage { Voyage, after_weeks }
 
 // `id` tells a voyage from another that was flown in just the same way. `weeks` has an x for each
 // week when the button was held, and a dash when it wasn't. `warm_from` is the ship's, and is
-// missing from whatever was written before engines stayed warm.
+// missing from a full-price voyage, which is one that was saved before engines stayed warm.
 pub data Flight { id: Text, village: VillageNumber, weeks: Text, warm_from: Int? = none }
 pub Flight is Json { is_saved = true }
 
@@ -39,20 +39,13 @@ pub fn Flight.presses(self) -> List<Bool> {
 // Otherwise fuel would come back, and a voyage that ran dry could end another way.
 pub fn Flight.first_warm_week(self) -> Int { @warm_from else @presses().size }
 
-// Whether this may not take the place of the voyage with that id and ship. The page from before
-// engines stayed warm gets the weeks flown since then wrong, and may even think that they ended it.
-pub fn Flight.would_spoil(self, id: Str, ship: Ship) -> Bool {
-  ship.week > ship.warm_from
-    and (@warm_from is none or (@id == id and @warm_from != ship.warm_from))
-}
-
 // This is much quicker than flying the village too.
 pub fn Flight.ship(self) -> Ship {
   claim result == after_presses(Ship(warm_from: @first_warm_week()), @presses())
 
-  // No week of an old voyage gets the new price, and every week that it has left does.
+  // No week of a full-price voyage gets the new price, and every week that it has left does.
   claim if @warm_from is none {
-    result.week <= result.warm_from and not result.has_old_weeks_left()
+    result.week <= result.warm_from and not result.has_full_price_weeks_left()
   }
 
   presses = @presses()

@@ -10,9 +10,9 @@ pub spec fn is_lost(ship: Ship) -> Bool {
 }
 
 pub proof fn never_reaches_orbit(ship: Ship, presses: [Bool]) {
-  require is_lost(ship) and not ship.has_old_weeks_left()
+  require is_lost(ship) and not ship.has_full_price_weeks_left()
   claim is_lost(after_presses(ship, presses))
-  claim not after_presses(ship, presses).has_old_weeks_left()
+  claim not after_presses(ship, presses).has_full_price_weeks_left()
   claim after_presses(ship, presses).fate() != :orbit
 
   if presses.last() is some(is_held) {
@@ -23,7 +23,7 @@ pub proof fn never_reaches_orbit(ship: Ship, presses: [Bool]) {
 }
 
 pub proof fn no_plan_reaches_orbit(ship: Ship, plan: Plan) {
-  require not ship.has_old_weeks_left()
+  require not ship.has_full_price_weeks_left()
   claim if is_lost(ship) { arrival(ship, plan).fate() != :orbit }
   decreases lamp_weeks - ship.week
 
@@ -34,7 +34,7 @@ pub proof fn no_plan_reaches_orbit(ship: Ship, plan: Plan) {
 }
 
 proof fn stays_lost(ship: Ship, is_held: Bool) {
-  require is_lost(ship) and not ship.has_old_weeks_left()
+  require is_lost(ship) and not ship.has_full_price_weeks_left()
   claim is_lost(ship.after_week(is_held))
 
   if ship.is_under_way() and not ship.is_short_of_fuel() {

@@ -18,8 +18,8 @@ pub table Outlook | is_good: Bool | advice: Str {
 claim every kind: Outlook { kind.is_good == (kind is :on_course | :coasting_in) }
 
 pub fn outlook(ship: Ship, pace: Plan) -> Outlook {
-  // A ship that's lost at the old price of lighting might be saved once the new one begins.
-  require not ship.has_old_weeks_left()
+  // A ship that's lost at the full price of lighting might be saved once its engine stays warm.
+  require not ship.has_full_price_weeks_left()
 
   // The player is never reassured falsely.
   claim if result == :on_course { arrival(ship, pace).fate() == :orbit }

@@ -105,8 +105,8 @@ pub fn Ship.is_warm(self) -> Bool {
 
 pub fn Ship.is_cold(self) -> Bool { @thrust == 0 and not @is_warm() }
 
-// This is only true partway through flying an old voyage again, which the page never shows.
-pub fn Ship.has_old_weeks_left(self) -> Bool { @is_under_way() and @week < @warm_from }
+// This is only true partway through flying a full-price voyage again, which the page never shows.
+pub fn Ship.has_full_price_weeks_left(self) -> Bool { @is_under_way() and @week < @warm_from }
 
 pub fn Ship.is_slow_enough(self) -> Bool { @speed == orbit_speed }
 
