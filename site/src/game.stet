@@ -125,7 +125,7 @@ fn start_over(village: VillageNumber?) {
 
 // Takes up the voyage that was kept, or else keeps the new one.
 pub fn open() {
-  finding = keeping.look()
+  finding = keeping.follow()
   if finding == :taken_up { come_to_rest() } else { keeping.keep() }
   logbook.bring_up_to_date()
   if finding == :damaged {
@@ -136,7 +136,7 @@ pub fn open() {
 // Stops at wherever another tab has left the voyage. A tab that was frozen has heard nothing, so
 // this also comes before each week, and before starting over.
 pub fn catch_up() {
-  if keeping.look() == :taken_up { come_to_rest() }
+  if keeping.follow() == :taken_up { come_to_rest() }
 }
 
 live other_tabs = storage.watch(keeping.storage_key, on.outside_change: catch_up())

@@ -1,65 +1,86 @@
 // Keeps the voyage in the browser, where all its tabs share it.
-import page
 import ./current
 import ./old_tabs
 import ./rules/flight { Flight }
+import ./stamp
 
 pub const storage_key = "flight"
-const stamp_key = "stamp"
-
-pub type Finding = nothing_new | taken_up | damaged
 
 // A voyage is displaced if it wasn't kept, and another tab has since set out on a different one.
 // Nobody agreed to give up either, so each tab goes on with its own.
 type Standing = kept | unkept | displaced
+
+// What has become of the saved voyage since this tab last saw it.
+type Change = unchanged | removed | damaged | saved(flight: Flight, text: Text)
+
+pub type Finding = nothing_new | taken_up | damaged
 
 var standing = Standing.kept
 
 // What the browser held when this tab last read or wrote it.
 var last_seen: Text? = none
 
-// A frozen tab doesn't see storage being emptied, and would take whatever was kept next for a
-// voyage that followed its own. So a voyage that follows no kept one gets a new stamp, which its
-// successors leave alone. A stamp begins with that first voyage's id.
-var last_stamp: Text? = none
-
 pub live is_kept = @standing == :kept
 
-// Takes up the voyage that's kept, if that has changed.
-pub fn look() -> Finding {
-  text = old_tabs.latest_save()
-  stamp = Storage.get(:local, stamp_key)
-  was_kept = @standing == :kept and (stamp == @last_stamp or stamp?.starts_with(current.id) == true)
-  @last_stamp = stamp
-  if text == @last_seen { return :nothing_new }
-  is_only_copy = not was_kept and current.voyage.ship.is_in_mid_flight()
-  @last_seen = text
-  @standing = :unkept
-  saved = text else return :nothing_new
-  flight = Flight.read(saved) else return :damaged
-  if old_tabs.would_spoil_current(flight) { return :nothing_new }
-  if is_only_copy and flight.id != current.id {
-    if flight.ship().is_in_mid_flight() { @standing = :displaced }
-    return :nothing_new
-  }
-
-  if not current.take_up(flight) { return :nothing_new }
-  @standing = :kept
-  old_tabs.copy_out_of_reach(saved)
-  if stamp is none { stamp_anew() }
-  :taken_up
+fn look() -> Change {
+  saved = old_tabs.latest_save()
+  if saved == @last_seen { return :unchanged }
+  @last_seen = saved
+  text = saved else return :removed
+  flight = Flight.read(text) else return :damaged
+  :saved(flight, text)
 }
 
-fn stamp_anew() {
-  stamp = "{current.id} {page.uuid()}"
-  if Storage.set(:local, stamp_key, stamp) { @last_stamp = stamp }
+// Takes up the voyage that's saved, if that has changed, unless this tab holds on to its own.
+pub fn follow() -> Finding {
+  is_cut_off = stamp.check_for_break(current.id)
+  match look() {
+    :unchanged => :nothing_new
+    :removed => {
+      @standing = :unkept
+      :nothing_new
+    }
+    :damaged => {
+      @standing = :unkept
+      :damaged
+    }
+    :saved(flight, text) => {
+      @standing = give_way_or_hold_on(flight, is_cut_off)
+      if @standing != :kept { return :nothing_new }
+      make_safe(text)
+      :taken_up
+    }
+  }
+}
+
+// Returns `:kept` if this tab gives way to the saved voyage. Otherwise it holds on to its own.
+fn give_way_or_hold_on(saved: Flight, is_cut_off: Bool) -> Standing {
+  // It holds on against the full-price page.
+  if old_tabs.would_spoil_current(saved) { return :unkept }
+
+  // It holds on to a voyage that's under way, if the other tab can't have known of that one, and so
+  // can't have asked before starting another.
+  is_only_copy = @standing != :kept or is_cut_off
+  if saved.id != current.id and is_only_copy and current.voyage.ship.is_in_mid_flight() {
+    return if saved.ship().is_in_mid_flight() { :displaced } else { :unkept }
+  }
+
+  // It gives way to anything else, unless that would take its own voyage back.
+  if current.take_up(saved) { :kept } else { :unkept }
+}
+
+// A voyage that was just taken up may be an old tab's, and lack what this page saves with its own.
+fn make_safe(text: Str) {
+  old_tabs.copy_out_of_reach(text)
+  stamp.begin_line_if_none(current.id)
 }
 
 pub fn keep() {
   if @standing == :displaced { return }
+  follows_kept_voyage = @standing == :kept and @last_seen is not none
   text = Flight.of(current.id, current.voyage).write()
   if old_tabs.save_over(text) {
-    if @standing != :kept or @last_seen is none { stamp_anew() }
+    if not follows_kept_voyage { stamp.begin_line(current.id) }
     @standing = :kept
     @last_seen = text
   } else {
