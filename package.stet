@@ -11,4 +11,8 @@ limits site
   only site/src/current may use site/src/rules/voyage.Voyage.pass_week
   only site/src/current, site/src/rules/flight may use site/src/rules/voyage.Voyage.new, site/src/rules/voyage.Voyage.fly_on
 
+  // Only the button starts the clock from outside, and only the clock lets go of every grip.
+  only site/src/grips may use site/src/game.start
+  only site/src/game may use site/src/grips.end_week, site/src/grips.release_all, site/src/on_show.count_leap
+
 ui site/

@@ -4,6 +4,7 @@ import widgets/toasts
 import widgets/tooltips
 import ./current
 import ./game
+import ./grips
 import ./links
 import ./on_show
 import ./views/almanac { Almanac }
@@ -34,7 +35,7 @@ fn press_key(event: KeyEvent) {
   if event.key == " " {
     if not event.repeat {
       @is_space_taken = on_show.voyage.ship.is_under_way()
-      game.hold(:key(event.key))
+      grips.hold(:key(event.key))
     }
 
     if @is_space_taken { event.prevent_default() }
@@ -45,7 +46,7 @@ fn press_key(event: KeyEvent) {
 
 fn release_key(event: KeyEvent) {
   if event.key == " " and @is_space_taken { event.prevent_default() }
-  game.release(:key(event.key))
+  grips.release(:key(event.key))
 }
 
 view Page() {

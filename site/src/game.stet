@@ -1,13 +1,13 @@
-// The game that's being played: its clock, and whatever is holding the button down.
+// The game that's being played: its clock, and when it's saved and started over.
 import storage
 import widgets/toasts
 import ./current
+import ./grips
 import ./keeping
 import ./logbook
 import ./old_tabs
-import ./rules/flight { Flight }
+import ./on_show
 import ./rules/village_number { VillageNumber }
-import ./rules/voyage { Voyage }
 
 const week_ms = 70.0
 
@@ -19,87 +19,36 @@ pub const longest_frame_ms = 250.0
 
 pub type Phase = waiting | flying | paused | ended
 
-// The engine burns until the last of these lets go. A bare click is one with no press before it.
-pub type Grip = key(Text) | pointer(Int) | bare_click
-
-pub data Opened { id: Text, voyage: Voyage }
-
 pub var phase = Phase.waiting
-
-// The logbook's voyage that's being looked at. The clock can't be started meanwhile.
-pub var opened: Opened? = none
-
-// This counts the times that the voyage on show has changed other than by flying a week here.
-pub var leaps = 0
 
 // How much of the latest week has been shown, from 0 to 1.
 var week_part = 0.0
-var grips: List<Grip> = []
 
-// A tap can begin and end between two weeks, and still counts for the second.
-var has_fresh_press = false
-
-pub live is_held = not @grips.is_empty()
-pub live is_held_by_click = @grips.has(:bare_click)
-pub live can_burn = current.voyage.ship.can_burn()
-pub live is_hurrying = @phase == :flying and not @can_burn
+pub live is_hurrying = @phase == :flying and not current.voyage.ship.can_burn()
 
 // How far the clock has got, in weeks.
 pub live now = max(F64(current.voyage.ship.week - 1) + @week_part, 0.0)
 
-// Pressing the button also starts the voyage, or takes it up again.
-pub fn hold(grip: Grip) {
-  // A real press takes over from a bare click, so that the burn ends when the press does.
-  claim if old @phase != :ended and @opened is none {
-    @grips.has(:bare_click) == (grip == :bare_click)
-  }
+// Sets the clock going, or returns false if it can't go now.
+pub fn start() -> Bool {
+  claim if on_show.entry is not none { @phase == old @phase }
 
-  claim if @opened is not none { @phase == old @phase }
-
-  if @phase == :ended or @opened is not none { return }
+  if @phase == :ended or on_show.entry is not none { return false }
   @phase = :flying
-  @has_fresh_press = true
-  release(:bare_click)
-  if not @grips.has(grip) { @grips.push(grip) }
-}
-
-pub fn release(grip: Grip) {
-  claim every other: Grip {
-    @grips.has(other) == (other != grip and (old @grips).has(other))
-  }
-
-  @grips.retain(other => other != grip)
-}
-
-// One bare click holds the button down, and the next lets go. During a real press it does nothing.
-pub fn click_bare() {
-  if @is_held { release(:bare_click) } else { hold(:bare_click) }
+  true
 }
 
 pub fn pause() {
-  claim if old @phase == :flying { @grips.is_empty() and not @has_fresh_press }
+  claim if old @phase == :flying { grips.holding.is_empty() and not grips.has_fresh_press }
   claim @phase != :flying and current.voyage == old current.voyage
 
   if @phase == :flying { stop(:paused) }
 }
 
 pub fn toggle_pause() {
-  claim if @opened is not none { @phase != :flying }
+  claim if on_show.entry is not none { @phase != :flying }
 
-  if @phase == :paused and @opened is none { @phase = :flying } else { pause() }
-}
-
-pub fn open_entry(flight: Flight) {
-  claim @phase != :flying and current.voyage == old current.voyage
-
-  @opened = Opened { id: flight.id, voyage: flight.replay() }
-  pause()
-  @leaps += 1
-}
-
-pub fn close_entry() {
-  @opened = none
-  @leaps += 1
+  if @phase == :paused { _ = start() } else { pause() }
 }
 
 // Gives up a voyage, which app.stet only allows once the player has agreed.
@@ -119,7 +68,7 @@ pub fn fly_again(village: VillageNumber?) {
 fn start_over(village: VillageNumber?) {
   current.begin_anew(village)
   keeping.keep()
-  close_entry()
+  on_show.close_entry()
   come_to_rest()
 }
 
@@ -154,13 +103,12 @@ fn come_to_rest() {
   ship = current.voyage.ship
   stop(if not ship.is_under_way() { :ended } else if ship.week == 0 { :waiting } else { :paused })
   @week_part = 0.0
-  @leaps += 1
+  on_show.count_leap()
 }
 
 fn stop(next: Phase) {
   @phase = next
-  @grips = []
-  @has_fresh_press = false
+  grips.release_all()
 }
 
 task fly {
@@ -180,8 +128,8 @@ fn pass_time(weeks: F64) {
   if @week_part >= 1.0 { catch_up() }
   while @week_part >= 1.0 and @phase == :flying {
     @week_part -= 1.0
-    current.pass_week(@is_held or @has_fresh_press)
-    @has_fresh_press = false
+    current.pass_week(grips.is_held or grips.has_fresh_press)
+    grips.end_week()
     keeping.keep()
     if keeping.is_kept { old_tabs.shut_out() }
     if not current.voyage.ship.is_under_way() {

@@ -2,7 +2,6 @@
 import browser
 import icons { Icon }
 import widgets/toasts
-import ../game
 import ../links
 import ../logbook
 import ../on_show
@@ -60,7 +59,7 @@ pub view Arrival(fate: Fate) {
     </div>
     <div class="next">
       if on_show.is_from_logbook {
-        <button class="primary" on.click={game.close_entry()}>"Back"</button>
+        <button class="primary" on.click={on_show.close_entry()}>"Back"</button>
       } else {
         <button class="primary" disabled={not @is_ready} on.click={starting.start(none)}>
           "New village"

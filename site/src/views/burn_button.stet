@@ -2,16 +2,18 @@
 import browser
 import icons { Icon }
 import ../current
-import ../game
+import ../grips
 
-live words = if not game.can_burn {
+live can_burn = current.voyage.ship.can_burn()
+
+live words = if not @can_burn {
   (
     if current.voyage.ship.is_slow_enough() { "Braking done" } else { "Tank empty" },
     "The years fly by",
   )
-} else if game.is_held_by_click {
+} else if grips.is_held_by_click {
   ("Burning", "Click again to level out")
-} else if game.is_held {
+} else if grips.is_held {
   ("Burning", "Let go to level out")
 } else {
   ("Hold to burn", "or hold Space")
@@ -28,11 +30,11 @@ fn follow_left_button(event: PointerEvent) {
   mouse = browser.event_of(event.handle)?.as<MouseEvent>() else return
   is_over = 0.0 <= event.x <= event.width and 0.0 <= event.y <= event.height
   if mouse.buttons & 1 == 0 {
-    game.release(:pointer(event.id))
+    grips.release(:pointer(event.id))
   } else if mouse.button == 0 and is_over {
     // The other button may have been pressed elsewhere, and then nothing is following this pointer.
     document.element("button#burn").set_pointer_capture(event.id)
-    game.hold(:pointer(event.id))
+    grips.hold(:pointer(event.id))
   }
 }
 
@@ -56,28 +58,28 @@ pub view BurnButton() {
   fn press(event: PointerEvent) {
     if event.button != 0 { return }
     @doubted = if may_be_made_up(event) { event.id } else { none }
-    if @doubted is none { game.hold(:pointer(event.id)) }
+    if @doubted is none { grips.hold(:pointer(event.id)) }
   }
 
   <button
     id="burn"
     class="burn"
-    aria-pressed={game.is_held and game.can_burn}
-    aria-disabled={not game.can_burn}
+    aria-pressed={grips.is_held and @can_burn}
+    aria-disabled={not @can_burn}
     on.pointerdown={press(event)}
     on.mousedown={
-      if event.click_count > 0 and @doubted.take() is some(id) { game.hold(:pointer(id)) }
+      if event.click_count > 0 and @doubted.take() is some(id) { grips.hold(:pointer(id)) }
     }
     // With this handler, the button follows a pointer that slides off it, and hears it let go.
     on.pointermove={follow_left_button(event)}
-    on.pointerup={if @doubted is none { game.release(:pointer(event.id)) }}
-    on.pointercancel={game.release(:pointer(event.id))}
-    on.keydown.enter={if not event.repeat { game.hold(:key(event.key)) }}
+    on.pointerup={if @doubted is none { grips.release(:pointer(event.id)) }}
+    on.pointercancel={grips.release(:pointer(event.id))}
+    on.keydown.enter={if not event.repeat { grips.hold(:key(event.key)) }}
     on.keydown={prevent_click(event)}
     on.keyup={prevent_click(event)}
     on.mouseup={if event.button == 0 { @is_click_due = true }}
     on.click={
-      if @doubted is not none or not @is_click_due or event.click_count == 0 { game.click_bare() }
+      if @doubted is not none or not @is_click_due or event.click_count == 0 { grips.click_bare() }
       @is_click_due = false
       @doubted = none
     }

@@ -1,12 +1,12 @@
 // The logbook's entries, newest first.
-import ../game
 import ../logbook
+import ../on_show
 import ../rules/ending { headline }
 import ../rules/flight { Flight }
 import ../rules/village_number { village_name }
 
 fn open(flight: Flight) {
-  game.open_entry(flight)
+  on_show.open_entry(flight)
 
   // On a phone the logbook is far below the picture.
   Window.scroll_to("top")
@@ -26,7 +26,7 @@ pub view LogbookList() {
       <li>
         <button
           class="plain"
-          aria-current={game.opened?.id == entry.flight.id}
+          aria-current={on_show.entry?.id == entry.flight.id}
           on.click={open(entry.flight)}
         >
           <small>

@@ -40,8 +40,8 @@ fn wants_calm() -> Bool { Window.matches_media("(prefers-reduced-motion: reduce)
 
 // A voyage that's taken up is shown as it stands, without acting out all its spills again.
 fn follow_leaps() {
-  if @leaps_seen == game.leaps { return }
-  @leaps_seen = game.leaps
+  if @leaps_seen == on_show.leaps { return }
+  @leaps_seen = on_show.leaps
   is_new = on_show.voyage.ship.week == 0
   @scene = if is_new { Scene() } else { Scene.settled(on_show.voyage, is_calm: wants_calm()) }
 }
