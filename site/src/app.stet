@@ -2,11 +2,13 @@
 import widgets/dialog
 import widgets/toasts
 import widgets/tooltips
+import ./clock
 import ./current
-import ./game
 import ./grips
 import ./links
 import ./on_show
+import ./starting
+import ./syncing
 import ./views/almanac { Almanac }
 import ./views/arrival { Arrival }
 import ./views/burn_button { BurnButton }
@@ -18,11 +20,11 @@ import ./views/notice { Notice }
 import ./views/toolbar { Toolbar }
 
 // A voyage that's under way is never thrown away unless the player has said yes.
-claim before game.abandon(_) { dialog.confirm returned true }
-claim never uses current.begin_anew except [game.abandon, game.fly_again]
+claim before starting.abandon(_) { dialog.confirm returned true }
+claim never uses current.begin_anew except [starting.abandon, starting.begin_unasked]
 
 task begin {
-  game.open()
+  syncing.load()
   links.follow()
 }
 
@@ -40,7 +42,7 @@ fn press_key(event: KeyEvent) {
 
     if @is_space_taken { event.prevent_default() }
   } else if event.key is "p" | "P" and not (event.repeat or event.ctrl or event.meta) {
-    game.toggle_pause()
+    clock.toggle_pause()
   }
 }
 

@@ -1,5 +1,5 @@
 // Whatever is holding the engine's button down.
-import ./game
+import ./clock
 import ./on_show
 
 // The engine burns until the last of these lets go. A bare click is one with no press before it.
@@ -16,13 +16,13 @@ pub live is_held_by_click = @holding.has(:bare_click)
 // Pressing the button also starts the voyage, or takes it up again.
 pub fn hold(grip: Grip) {
   // A real press takes over from a bare click, so that the burn ends when the press does.
-  claim if old game.phase != :ended and on_show.entry is none {
+  claim if old clock.phase != :ended and on_show.entry is none {
     @holding.has(:bare_click) == (grip == :bare_click)
   }
 
-  claim if on_show.entry is not none { game.phase == old game.phase }
+  claim if on_show.entry is not none { clock.phase == old clock.phase }
 
-  if not game.start() { return }
+  if not clock.start() { return }
   @has_fresh_press = true
   release(:bare_click)
   if not @holding.has(grip) { @holding.push(grip) }

@@ -10,13 +10,13 @@
 //    before engines stayed warm, and charges for every lighting, back to the start of the voyage.
 import storage
 import ./current
-import ./game
 import ./keeping
 import ./logbook
 import ./rules/flight { Flight }
 import ./rules/logbook as logbook_rules { Logged }
 import ./rules/ship { Ship }
 import ./rules/voyage { Voyage }
+import ./syncing
 
 // This page's keys are no longer than these, so that even a full browser can move what's here.
 const old_voyage_key = "voyage"
@@ -30,7 +30,7 @@ fn are_shut_out() -> Bool { Storage.get(:local, shut_out_key) is not none }
 
 // 1. Following them.
 
-live voyage_watch = storage.watch(old_voyage_key, on.outside_change: game.catch_up())
+live voyage_watch = storage.watch(old_voyage_key, on.outside_change: syncing.catch_up())
 live entry_watch = storage.watch(old_entry_prefix, on.outside_change: logbook.catch_up())
 
 // The saved voyage that counts. If an old tab has one it's the later, since `save_over` removes it.

@@ -1,6 +1,6 @@
 // The voyage that the page shows: the player's own, unless an entry of the logbook is open.
+import ./clock
 import ./current
-import ./game
 import ./rules/flight { Flight }
 import ./rules/voyage { Voyage }
 
@@ -17,13 +17,13 @@ pub live id = @entry?.id else current.id
 pub live voyage = @entry?.voyage else current.voyage
 
 // The time on show, in weeks.
-pub live now = if @is_from_logbook { F64(@voyage.ship.latest_week()) } else { game.now }
+pub live now = if @is_from_logbook { F64(@voyage.ship.latest_week()) } else { clock.now }
 
 pub fn open_entry(flight: Flight) {
-  claim game.phase != :flying and current.voyage == old current.voyage
+  claim clock.phase != :flying and current.voyage == old current.voyage
 
   @entry = OpenEntry { id: flight.id, voyage: flight.replay() }
-  game.pause()
+  clock.pause()
   count_leap()
 }
 

@@ -1,8 +1,8 @@
 // The engine's hum, and a few notes for each thing that happens.
 import browser
 import storage
+import ./clock
 import ./current
-import ./game
 import ./rules/ship { max_thrust }
 import ./rules/spills { Event }
 
@@ -14,7 +14,7 @@ var entries_heard = 0
 
 live choice = storage.slot("sound", false)
 pub live is_on = @choice.value
-live is_audible = @is_on and game.phase == :flying and not game.is_hurrying
+live is_audible = @is_on and clock.phase == :flying and not clock.is_hurrying
 live power = if @is_audible { F64(current.voyage.ship.tilt()) / F64(max_thrust) } else { 0.0 }
 live entry_count = current.voyage.entries.size
 

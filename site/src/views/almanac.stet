@@ -1,8 +1,8 @@
 // A strip of time that slides to the left. The tilt is traced along it, and harvests and weddings
 // hang down from its top as far as the tilt that they can bear.
 import icons { Icon }
+import ../clock
 import ../current
-import ../game
 import ../rules/calendar { Span, harvest_in, year_of }
 import ../rules/ship { max_thrust }
 import ../rules/spills { Hazard, kitchen_range }
@@ -46,7 +46,7 @@ pub view Almanac() {
         <Occasion span={couple.wedding} hazard={:cake} name="Wedding"/>
       }
       <svg
-        viewBox="{game.now - F64(weeks_behind)} {-degrees_high} {weeks_behind} {degrees_high}"
+        viewBox="{clock.now - F64(weeks_behind)} {-degrees_high} {weeks_behind} {degrees_high}"
         preserveAspectRatio="none"
         aria-hidden="true"
         style.width="{weeks_behind}%"
@@ -77,7 +77,7 @@ view Occasion(span: Span, hazard: Hazard, name: Str) {
   <div
     class="occasion {hazard.name}"
     class.spoiled={@is_spoiled}
-    style.left="{F64(span.start + weeks_behind) - game.now}%"
+    style.left="{F64(span.start + weeks_behind) - clock.now}%"
     style.width="{span.end - span.start}%"
     style.bottom="{percent_up(hazard.limit)}%"
   >

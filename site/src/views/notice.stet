@@ -1,6 +1,6 @@
 // The words in the village's sky, while the clock is stopped.
+import ../clock
 import ../current
-import ../game
 import ../keeping
 import ../logbook
 import ../on_show
@@ -15,7 +15,7 @@ pub view Notice() {
     return
   }
 
-  if game.phase == :waiting {
+  if clock.phase == :waiting {
     <div class="notice welcome">
       <h2>"We're going too fast for our new sun."</h2>
       <p>
@@ -27,7 +27,7 @@ pub view Notice() {
         <b class="village">{@village}</b>
       </p>
     </div>
-  } else if game.phase == :paused {
+  } else if clock.phase == :paused {
     <div class="notice paused">
       <h2>"Paused"</h2>
       <b class="village">{@village}</b>

@@ -1,6 +1,6 @@
 // The canvas, and the loop that paints it.
 import browser
-import ../game
+import ../clock
 import ../on_show
 import ../preferences
 import ../rules/calendar { year_of }
@@ -29,7 +29,7 @@ fn animate(canvas: HTMLCanvasElement) {
     paint_frame(canvas, pen)
     frame = await Window.next_frame()
     follow_leaps()
-    seconds = min(frame - last_frame, game.longest_frame_ms) / 1000.0
+    seconds = min(frame - last_frame, clock.longest_frame_ms) / 1000.0
     steps = (seconds / longest_step).ceil().to_int_clamped(1, 10)
     for _ in 0..steps { advance(seconds / F64(steps)) }
     last_frame = frame
@@ -48,7 +48,7 @@ fn follow_leaps() {
 
 fn advance(seconds: F64) {
   is_calm = wants_calm()
-  if game.phase != :paused or on_show.is_from_logbook {
+  if clock.phase != :paused or on_show.is_from_logbook {
     @scene.advance(on_show.voyage, on_show.now, seconds, is_calm)
   }
 

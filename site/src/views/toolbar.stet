@@ -1,7 +1,7 @@
 // The buttons beside the title.
 import icons { Icon }
+import ../clock
 import ../sound
-import ../game
 import ../on_show
 import ../preferences
 import ../starting
@@ -21,16 +21,16 @@ pub view Toolbar() {
       on.click={preferences.toggle_view()}
     />
     <Tool
-      name={if game.phase == :paused { "Resume" } else { "Pause" }}
-      icon={if game.phase == :paused { icons.play } else { icons.pause }}
+      name={if clock.phase == :paused { "Resume" } else { "Pause" }}
+      icon={if clock.phase == :paused { icons.play } else { icons.pause }}
       data-tip-keys="P"
-      disabled={game.phase is :waiting | :ended or on_show.is_from_logbook}
-      on.click={game.toggle_pause()}
+      disabled={clock.phase is :waiting | :ended or on_show.is_from_logbook}
+      on.click={clock.toggle_pause()}
     />
     <Tool
       name="Start over"
       icon={icons.rotate_ccw}
-      disabled={game.phase == :waiting or on_show.is_from_logbook}
+      disabled={clock.phase == :waiting or on_show.is_from_logbook}
       on.click={starting.start(none)}
     />
   </div>
