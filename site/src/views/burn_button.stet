@@ -3,6 +3,7 @@ import browser
 import icons { Icon }
 import ../current
 import ../grips
+import ./clicks { Listener, sign_of_pointer_down }
 
 live can_burn = current.voyage.ship.can_burn()
 
@@ -38,51 +39,25 @@ fn follow_left_button(event: PointerEvent) {
   }
 }
 
-// Chromium makes up a press of the mouse to go with a click from voice control or a switch. That
-// has no pressure and names no device, but in some browsers neither does a real one.
-fn may_be_made_up(event: PointerEvent) -> Bool {
-  if event.touch or event.pen or event.pressure > 0.0 { return false }
-  press = browser.event_of(event.handle)?.as<browser.PointerEvent>() else return false
-  press.is_trusted and (press.persistent_device_id else 0.0) == 0.0
-}
-
 pub view BurnButton() {
-  // A click of the mouse or a finger comes straight after a mouseup, and has a count. Neither sign
-  // is enough alone, since a mouseup may bring no click, and a bare click may have a count.
-  var is_click_due = false
-
-  // The pointer of a press that may be made up. If it's real, its mousedown comes at once, and has
-  // a count. If not, it neither holds nor lets go, and its click is a bare one.
-  var doubted: Int? = none
-
-  fn press(event: PointerEvent) {
-    if event.button != 0 { return }
-    @doubted = if may_be_made_up(event) { event.id } else { none }
-    if @doubted is none { grips.hold(:pointer(event.id)) }
-  }
+  var listener = Listener()
 
   <button
     id="burn"
     class="burn"
     aria-pressed={grips.is_held and @can_burn}
     aria-disabled={not @can_burn}
-    on.pointerdown={press(event)}
-    on.mousedown={
-      if event.click_count > 0 and @doubted.take() is some(id) { grips.hold(:pointer(id)) }
-    }
+    on.pointerdown={if event.button == 0 { @listener.hear(sign_of_pointer_down(event)) }}
+    on.mousedown={if event.click_count > 0 { @listener.hear(:counted_mouse_down) }}
+    on.pointerup={@listener.hear(:pointer_up(event.id))}
+    on.mouseup={if event.button == 0 { @listener.hear(:mouse_up) }}
+    on.click={@listener.hear(:click(event.click_count != 0))}
     // With this handler, the button follows a pointer that slides off it, and hears it let go.
     on.pointermove={follow_left_button(event)}
-    on.pointerup={if @doubted is none { grips.release(:pointer(event.id)) }}
     on.pointercancel={grips.release(:pointer(event.id))}
     on.keydown.enter={if not event.repeat { grips.hold(:key(event.key)) }}
     on.keydown={prevent_click(event)}
     on.keyup={prevent_click(event)}
-    on.mouseup={if event.button == 0 { @is_click_due = true }}
-    on.click={
-      if @doubted is not none or not @is_click_due or event.click_count == 0 { grips.click_bare() }
-      @is_click_due = false
-      @doubted = none
-    }
     on.contextmenu.prevent={}
     // Dragging selected text would take the pointer away.
     on.dragstart.prevent={}
