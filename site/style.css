@@ -14,7 +14,14 @@
   --good: #8fdca0;
   --bad: #ff8f80;
   --panel-radius: 14px;
+
+  /* An upright screen adds these up, to find what room is left for the picture. */
+  --panel-gap: 0.7rem;
   --console-height: 9.25rem;
+  --button-height: 5.5rem;
+  --forecast-top-padding: 0.8rem;
+  --advice-size: 1.1rem;
+  --advice-line-height: 1.2;
 }
 
 /* Stet's own parts take their surfaces from these. */
@@ -37,7 +44,7 @@ main {
     "stage side" minmax(0, 1fr)
     "console side" auto
     / minmax(0, 1fr) clamp(18rem, 24vw, 24rem);
-  gap: 0.7rem;
+  gap: var(--panel-gap);
   height: 100dvh;
   min-height: 36rem;
   padding: 0.6rem 1rem 1rem;
@@ -67,7 +74,7 @@ h1 span { display: inline-block; color: var(--flame); transform: skewX(12deg) }
   border-radius: var(--panel-radius);
 }
 
-.console { grid-area: console; display: grid; grid-template-columns: 11.5rem minmax(0, 1fr); gap: 0.7rem }
+.console { grid-area: console; display: grid; grid-template-columns: 11.5rem minmax(0, 1fr); gap: var(--panel-gap) }
 
 aside { grid-area: side; display: grid; grid-template: auto minmax(0, 1fr) / minmax(0, 1fr); gap: 0.7rem; min-height: 0 }
 aside > section { border: 1px solid var(--rule); border-radius: var(--panel-radius); background: var(--panel) }
@@ -80,10 +87,11 @@ aside > section { border: 1px solid var(--rule); border-radius: var(--panel-radi
 
 @media (max-width: 56rem) {
   main {
+    --page-top-padding: 0.4rem;
     --stage-height: min(68vw, 56dvh);
     grid-template: "header" "stage" "console" "side" / minmax(0, 1fr);
     height: auto;
-    padding: 0.4rem 0.5rem 1rem;
+    padding: var(--page-top-padding) 0.5rem 1rem;
   }
 
   .stage { height: var(--stage-height) }
@@ -97,35 +105,61 @@ aside > section { border: 1px solid var(--rule); border-radius: var(--panel-radi
 }
 
 /* An upright screen. The picture leaves room for everything down to two lines of advice, even with
-   the browser's bars showing, but is never too low for the welcome. */
+   the browser's bars showing, but is never too low for the welcome.
+
+   The sum follows the sizes that it names. The three marked "measured" don't follow anything, so
+   change one by hand when its part changes. layout.tests checks that it all still fits. */
 @media (orientation: portrait) and (max-width: 56rem) {
   main {
     --console-height: clamp(7rem, 20svh, 9.25rem);
+
+    /* Measured: the title's row and the gauges, at their largest. */
+    --header-room: 4.5rem;
+    /* Measured: the forecast's border, its heading, and the margin over the advice (forecast_panel.css). */
+    --forecast-heading-room: 1.06rem;
+    /* Measured: the 6px under the button for its shadow, rounded up (burn_button.css). */
+    --button-shadow-room: 0.4rem;
+
+    /* The button is beside the almanac, unless the screen is narrow. */
     --button-row: 0rem;
-    --gaps-and-words: 12.5rem;
-    --stage-room: calc(100svh - var(--console-height) - var(--button-row) - var(--gaps-and-words));
-    --stage-height: min(68vw, 56dvh, max(12rem, var(--stage-room)));
+    --advice-room: calc(2 * var(--advice-size) * var(--advice-line-height));
+    --spare-room: 1rem;
+
+    /* From the top of the screen to the bottom, leaving out the picture. */
+    --room-taken: calc(
+      var(--page-top-padding) + var(--header-room) + var(--panel-gap)
+      + var(--panel-gap) + var(--console-height) + var(--button-row)
+      + var(--panel-gap) + var(--forecast-top-padding) + var(--forecast-heading-room) + var(--advice-room)
+      + var(--spare-room)
+    );
+    --welcome-room: 12rem;
+    --stage-height: min(68vw, 56dvh, max(var(--welcome-room), 100svh - var(--room-taken)));
   }
 }
 
 @media (orientation: portrait) and (max-width: 34rem) {
-  main { --button-row: 6.6rem }
+  main { --button-row: calc(var(--panel-gap) + var(--button-height) + var(--button-shadow-room)) }
 }
 
-/* On a short phone, the button and the gaps give up some room too. */
+/* On a short phone, the gaps, the button and the advice give up some room too. burn_button.css has
+   this same condition, to fit the button's words in its height. */
 @media (orientation: portrait) and (max-width: 34rem) and (max-height: 46rem) {
   main {
-    --button-row: 4.4rem;
-    --gaps-and-words: 9.4rem;
-    gap: 0.4rem;
-  }
+    --panel-gap: 0.4rem;
+    --button-height: 3.6rem;
+    --forecast-top-padding: 0.35rem;
+    --advice-size: 1rem;
 
-  .console { gap: 0.4rem }
+    /* This is at 360px. A wider phone has a taller header, but needs only one line for the advice. */
+    --header-room: 3.95rem;
+    --spare-room: 0.04rem;
+  }
 }
 
 /* A phone on its side. The first three rows fill the screen, and the records lie below it. */
 @media (min-width: 35rem) and (max-height: 36rem) {
   main {
+    --panel-gap: 0.4rem;
     --console-height: clamp(7rem, 30dvh, 9.25rem);
     grid-template:
       "header header" 2.25rem
@@ -133,7 +167,6 @@ aside > section { border: 1px solid var(--rule); border-radius: var(--panel-radi
       "console console" auto
       "records records" 80dvh
       / minmax(0, 1fr) clamp(11rem, 31vw, 24rem);
-    gap: 0.4rem;
     height: auto;
     min-height: 0;
     padding: 0.25rem 0.5rem 1rem;
@@ -142,7 +175,6 @@ aside > section { border: 1px solid var(--rule); border-radius: var(--panel-radi
   main > header { grid-template: "title gauges tools" / auto minmax(0, 30rem) auto; gap: 0 2vw }
   h1 { font-size: clamp(0.85rem, 2.3vw, 1.7rem); line-height: 1.1 }
   .stage { height: auto }
-  .console { gap: 0.4rem }
   aside { display: contents }
 
   /* The ending takes what room it needs from the picture, and a toast keeps off its buttons. */

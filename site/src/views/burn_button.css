@@ -4,8 +4,8 @@
   justify-items: center;
   gap: 0.1rem;
   height: auto;
-  min-height: 5.5rem;
-  margin-bottom: 6px;
+  min-height: var(--button-height);
+  margin-bottom: 6px; /* This is --button-shadow-room in style.css. */
   border: 0;
   border-radius: var(--panel-radius);
   background: linear-gradient(#ffc25e, #f2803a);
@@ -31,6 +31,6 @@ small { color: inherit; font-size: 0.8rem }
 
 /* On a short upright phone the flame stands beside the words, and stays put as they change. */
 @media (orientation: portrait) and (max-width: 34rem) and (max-height: 46rem) {
-  .burn { grid-template-columns: auto 11rem; gap: 0 0.4rem; height: 3.6rem; min-height: 0; padding-block: 0; line-height: 1.2 }
+  .burn { grid-template-columns: auto 11rem; gap: 0 0.4rem; height: var(--button-height); min-height: 0; padding-block: 0; line-height: 1.2 }
   .burn :global(svg) { grid-row: span 2; align-self: center }
 }

@@ -1,8 +1,9 @@
-.forecast { --tone: var(--bad); padding: 0.8rem 1rem }
+.forecast { --tone: var(--bad); padding: var(--forecast-top-padding) 1rem 0.8rem }
 .forecast.good { --tone: var(--good) }
 
+/* The heading's height and the advice's top margin are in --forecast-heading-room, in style.css. */
 h2 { margin: 0; color: var(--dim); font: 0.68rem var(--font-sans); letter-spacing: 0.06em; text-transform: uppercase }
-#advice { margin: 0.25rem 0 0.4rem; color: var(--tone); font: 700 1.1rem / 1.2 var(--font-heading) }
+#advice { margin: 0.25rem 0 0.4rem; color: var(--tone); font: 700 var(--advice-size) / var(--advice-line-height) var(--font-heading) }
 
 svg { display: block; width: 100%; max-width: 26rem }
 polyline { fill: none; stroke: currentColor; stroke-width: 2.2; stroke-linecap: round }
@@ -20,11 +21,6 @@ dt { margin-top: 0.35rem; font-size: 0.75rem }
 dt::after { content: ""; display: inline-block; width: 1.6rem; margin: 0 0.5rem 0.2em; border-top: 2px dashed }
 dt.coast::after { border-top-style: dotted }
 dd { margin: 0 }
-
-@media (orientation: portrait) and (max-width: 34rem) and (max-height: 46rem) {
-  .forecast { padding-top: 0.35rem }
-  #advice { font-size: 1rem }
-}
 
 /* On a phone on its side the words come first, and the chart may have to be scrolled to. */
 @media (min-width: 35rem) and (max-height: 36rem) {

@@ -1,4 +1,5 @@
-/* The columns have set widths, so that nothing shifts as the figures change. */
+/* The columns have set widths, so that nothing shifts as the figures change. The height is part of
+   --header-room, in style.css. */
 .gauges {
   grid-area: gauges;
   display: grid;
